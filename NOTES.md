@@ -1,0 +1,15 @@
+# Notes
+
+## Open questions about the spec
+- **Which four shifts?** The spec only says that they're known. The caller names them, and the default is 0, 90, 180 and 270 degrees.
+- **Does a doubtful spot keep a height?** The spec says both "masking" and "marked". Here it has a mark that says why, and no height.
+- **Is tilt removed from each island, or from the mirror?** "Overall tilt" is taken as one slope for the whole mirror, so an island that leans against the others still shows it.
+
+## Rules that must always hold
+1. **Whole cycles.** Unwrapping changes a pixel's phase by a whole number of cycles, and nothing else.
+2. **No guidance from bad pixels.** What the camera saw at a masked or low-contrast pixel has no effect on any other pixel.
+3. **Separate islands.** Two pixels have the same label exactly when a path of measured pixels joins them.
+4. **No height across a gap.** No height difference is given between islands, and the tilt doesn't depend on one.
+5. **No hidden contradiction.** Measured neighbors are less than half a cycle apart, so every route between two pixels gives the same height difference. A pixel where that can't be done is marked, and has no height.
+6. **Clearest first.** Unwrapping starts at each island's most reliable pixel, and always goes on to the most reliable one that it can reach.
+7. **A good mirror comes back whole.** Clean fringes give the mirror's true shape, less its tilt, with nothing marked as doubtful.

@@ -1,0 +1,2 @@
+# fringes
+A library for C that turns four phase-shifted photographs of a mirror's fringes into its height map.

@@ -1,0 +1,1 @@
+// Turns four phase-shifted photographs of a mirror's fringes into its height map.
