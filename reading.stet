@@ -1,0 +1,86 @@
+// Finds one pixel's phase from its brightness in the four frames.
+
+import arrays
+import ./phase { Wrapped }
+import ./settings { Settings }
+
+// Whether a pixel has a height, and if not, why.
+pub type Mark = measured | masked | low_contrast | frames_disagree
+
+// All that later stages know of a pixel. One that can't be used keeps nothing of what the camera
+// saw there, so it has nothing to guide a neighbor with.
+pub data Reading { mark: Mark, phase: Wrapped = 0, amplitude: F32 = 0.0 }
+
+// The best a + b cos(phase + shift) for a pixel, where x is b cos(phase) and y is b sin(phase).
+pub data Cosine { background: F64, x: F64, y: F64, misfit: F64 }
+
+pub fn Cosine.amplitude(self) -> F64 { (@x * @x + @y * @y).sqrt() }
+
+// The part of a least-squares fit that depends only on the shifts. A frame's brightness is
+// a + x cos(shift) - y sin(shift), so x and y each have a column of four factors.
+pub type Fitter { x: Column, y: Column, xx: F64, xy: F64, yy: F64 }
+
+// Four numbers, as their mean and what's left of each.
+type Column { mean: F64, centered: [F64; 4] }
+
+fn Column.new(values: [F64; 4]) -> Column {
+  [a, b, c, d] = values
+  mean = (a + b + c + d) / 4.0
+  Column { mean, centered: [a - mean, b - mean, c - mean, d - mean] }
+}
+
+fn Column.dot(self, other: Column) -> F64 {
+  var total = 0.0
+  for k in 0..4 { total += @centered[k] * other.centered[k] }
+  total
+}
+
+// Shifts that are spread less than this would magnify the camera's noise about a hundred times.
+// Radians that were passed as degrees are one example.
+const min_spread = 1e-4
+
+// Returns none if the shifts aren't finite, or are too alike to tell a phase from.
+pub fn Fitter.new(shifts_degrees: [F64; 4]) -> Fitter? {
+  if not shifts_degrees.all(shift => shift.is_finite()) { return none }
+
+  [a, b, c, d] = arrays.map(shifts_degrees, shift => shift.floor_mod(360.0).to_radians())
+  x = Column([a.cos(), b.cos(), c.cos(), d.cos()])
+  y = Column([-a.sin(), -b.sin(), -c.sin(), -d.sin()])
+  fitter = Fitter { x, y, xx: x.dot(x), xy: x.dot(y), yy: y.dot(y) }
+  if fitter.determinant() > min_spread * (fitter.xx + fitter.yy) { fitter } else { none }
+}
+
+fn Fitter.determinant(self) -> F64 { @xx * @yy - @xy * @xy }
+
+pub fn Fitter.fit(self, samples: [u16; 4]) -> Cosine {
+  seen = Column([F64(samples[0]), F64(samples[1]), F64(samples[2]), F64(samples[3])])
+  (along_x, along_y) = (seen.dot(@x), seen.dot(@y))
+  x = (along_x * @yy - along_y * @xy) / @determinant()
+  y = (along_y * @xx - along_x * @xy) / @determinant()
+
+  // Four samples fix three unknowns, and what's left over shows whether they agree.
+  var squares = 0.0
+  for k in 0..4 {
+    miss = seen.centered[k] - x * @x.centered[k] - y * @y.centered[k]
+    squares += miss * miss
+  }
+
+  background = seen.mean - x * @x.mean - y * @y.mean
+  Cosine { background, x, y, misfit: (squares / 4.0).sqrt() }
+}
+
+pub fn has_contrast(cosine: Cosine, settings: Settings) -> Bool {
+  amplitude = cosine.amplitude()
+  amplitude >= settings.min_amplitude and amplitude >= settings.min_contrast * cosine.background
+}
+
+pub fn Reading.new(samples: [u16; 4], fitter: Fitter, settings: Settings) -> Reading {
+  cosine = fitter.fit(samples)
+  if not has_contrast(cosine, settings) { return Reading { mark: :low_contrast } }
+
+  amplitude = cosine.amplitude()
+  if cosine.misfit > settings.max_misfit * amplitude { return Reading { mark: :frames_disagree } }
+
+  angle = cosine.y.atan2(cosine.x)
+  Reading { mark: :measured, phase: phase.from_radians(angle), amplitude: F32(amplitude) }
+}

@@ -1,0 +1,72 @@
+import math { tau }
+
+fn read_with(samples: [u16; 4], settings: Settings = Settings {}) -> Reading {
+  fitter = Fitter.new(settings.shifts_degrees) else panic("the shifts are usable")
+  Reading(samples, fitter, settings)
+}
+
+fn mark_of(samples: [u16; 4]) -> Mark { read_with(samples).mark }
+
+test "each quarter of a cycle is read exactly" {
+  expect read_with([150, 100, 50, 100]) == Reading { mark: :measured, phase: 0, amplitude: 50.0 }
+  expect read_with([100, 50, 100, 150]).phase == 16_384
+  expect read_with([50, 100, 150, 100]).phase == 32_768
+  expect read_with([100, 150, 100, 50]).phase == 49_152
+}
+
+test "any phase is read back, whatever the shifts are" (truth: u16) {
+  shifts_degrees = each(
+    [0.0, 90.0, 180.0, 270.0],
+    [0.0, -90.0, -180.0, -270.0],
+    [10.0, 75.0, 200.0, 655.0],
+    [0.0, 120.0, 240.0, 360.0],
+    [0.0, 45.0, 90.0, 135.0],
+  )
+  samples = arrays.map(shifts_degrees, shift => {
+    angle = F64(truth) / 65_536.0 * tau + shift.to_radians()
+    u16((32_000.0 + 30_000.0 * angle.cos()).round().to_int_clamped(0, 65_535))
+  })
+
+  reading = read_with(samples, Settings { shifts_degrees })
+  expect reading.mark == :measured
+  expect phase.step(truth, reading.phase).abs() <= 1
+  expect F64(reading.amplitude).is_near(30_000.0, 2.0)
+}
+
+test "quarter-cycle shifts give the textbook's formulas" (samples: [u16; 4]) {
+  [a, b, c, d] = arrays.map(samples, sample => F64(sample))
+  fitter = Fitter.new([0.0, 90.0, 180.0, 270.0]) else panic("the shifts are usable")
+  cosine = fitter.fit(samples)
+  expect cosine.background.is_near((a + b + c + d) / 4.0, 1e-9)
+  expect cosine.x.is_near((a - c) / 2.0, 1e-9) and cosine.y.is_near((d - b) / 2.0, 1e-9)
+  expect cosine.misfit.is_near((a - b + c - d).abs() / 4.0, 1e-9)
+}
+
+test "contrast is judged against the background, whatever the shifts are" {
+  settings = Settings { shifts_degrees: [0.0, 60.0, 90.0, 0.0] }
+  expect read_with([1102, 1051, 1000, 1102], settings).mark == :measured
+  expect read_with([1098, 1049, 1000, 1098], settings).mark == :low_contrast
+}
+
+test mark_of {
+  [0, 0, 0, 0]                     => :low_contrast
+  [65_535, 65_535, 65_535, 65_535] => :low_contrast
+  [1099, 1000, 901, 1000]          => :low_contrast
+  [1101, 1000, 899, 1000]          => :measured
+  [8, 4, 0, 4]                     => :low_contrast
+  [12, 6, 0, 6]                    => :measured
+  [300, 249, 100, 249]             => :measured
+  [300, 251, 100, 251]             => :frames_disagree
+}
+
+test "shifts that can't give a phase are refused" {
+  shifts = each(
+    [0.0, 0.0, 0.0, 0.0],
+    [0.0, 180.0, 360.0, 540.0],
+    [30.0, 30.0, 100.0, 100.0],
+    [0.0, 1.571, 3.142, 4.712],
+    [0.0, 90.0, 180.0, F64.nan()],
+    [F64.infinity(), 90.0, 180.0, 270.0],
+  )
+  expect Fitter.new(shifts) is none
+}

@@ -1,0 +1,19 @@
+// What the caller knows about the interferometer, and how much doubt it will put up with.
+
+// Start from `default_settings`, and change what differs in your lab.
+pub data Settings {
+  // The phase that was added for each frame, which shows a + b cos(phase + shift). If hills come
+  // out as valleys, negate these.
+  shifts_degrees: [F64; 4] = [0.0, 90.0, 180.0, 270.0],
+  // A pixel has low contrast if b / a is below this. From 0 to 1.
+  min_contrast: F64 = 0.1,
+  // It also has low contrast if b is below this many of the camera's counts, since noise in the
+  // dark can have any b / a. Above 0, and best set to a few times the camera's noise.
+  min_amplitude: F64 = 5.0,
+  // A pixel's frames disagree if they miss the best cosine by more than this fraction of b, as a
+  // root mean square. Above 0.
+  max_misfit: F64 = 0.25,
+}
+
+// Returns settings for shifts of a quarter cycle each.
+export fn default_settings() -> Settings { Settings {} }
