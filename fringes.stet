@@ -1,1 +1,33 @@
 // Turns four phase-shifted photographs of a mirror's fringes into its height map.
+
+import ./capture { Capture }
+import ./height_map { HeightMap, Pixel }
+import ./reading { Fitter }
+import ./settings { Settings }
+
+pub type Problem = wrong_size | bad_shifts | bad_setting
+
+Problem is Shown {
+  fn text(self) -> Text {
+    match self {
+      :wrong_size => "each frame and the mask must have width * height pixels, and at least one"
+      :bad_shifts =>
+        "the shifts must be finite, in degrees, and have three clearly different angles"
+      :bad_setting => "a setting is outside its range"
+    }
+  }
+}
+
+// Returns a sentence that says what was wrong.
+export fn explain(problem: Problem) -> Text { "{problem}" }
+
+// Measures the mirror in a capture. A bad pixel is marked, and never fails the call.
+export fn measure(capture: Capture, settings: Settings) -> HeightMap fails Problem {
+  grid = capture.grid() else fail :wrong_size
+  fitter = Fitter.new(settings.shifts_degrees) else fail :bad_shifts
+  if not settings.are_in_range() { fail :bad_setting }
+
+  readings = capture.readings(fitter, settings)
+  pixels = readings.map(reading => Pixel { mark: reading.mark, wrapped_phase: reading.phase })
+  HeightMap { width: grid.width, height: grid.height, pixels }
+}

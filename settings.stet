@@ -17,3 +17,10 @@ pub data Settings {
 
 // Returns settings for shifts of a quarter cycle each.
 export fn default_settings() -> Settings { Settings {} }
+
+// Whether each number is in its range. The shifts are judged by the fit that uses them.
+pub fn Settings.are_in_range(self) -> Bool {
+  0.0 <= @min_contrast <= 1.0 and is_positive(@min_amplitude) and is_positive(@max_misfit)
+}
+
+fn is_positive(number: F64) -> Bool { number.is_finite() and number > 0.0 }

@@ -1,0 +1,44 @@
+// A simulated interferometer, for the tests of the whole library.
+
+import math { tau }
+import ./capture { Capture }
+import ./fringes
+import ./height_map { HeightMap }
+import ./settings { Settings }
+
+pub data Bench { width: Size, height: Size, frames: [List<u16>; 4], mask: List<u8> }
+
+// Photographs a mirror whose height at each x and y is given in cycles.
+pub fn Bench.new(width: Size, height: Size, surface: fn(F64, F64) -> F64) -> Bench {
+  dark = List.filled(width * height, u16(0))
+  var bench = Bench {
+    width,
+    height,
+    frames: [dark, dark, dark, dark],
+    mask: List.filled(width * height, u8(1)),
+  }
+
+  for y in 0..height {
+    for x in 0..width { bench.expose(x, y, surface(F64(x), F64(y))) }
+  }
+
+  bench
+}
+
+pub fn Bench.expose(edit self, x: Int, y: Int, cycles: F64, amplitude: F64 = 30_000.0) {
+  for k in 0..4 {
+    brightness = 32_000.0 + amplitude * (tau * (cycles + F64(k) / 4.0)).cos()
+    @frames[k][y * @width + x] = u16(brightness.round().to_int() else panic("it's finite"))
+  }
+}
+
+pub fn Bench.cover(edit self, is_covered: fn(Int, Int) -> Bool) {
+  for pixel in 0..@mask.size {
+    if is_covered(pixel % @width, pixel / @width) { @mask[pixel] = 0 }
+  }
+}
+
+pub fn Bench.measure(self, settings: Settings = Settings {}) -> HeightMap {
+  frames = [@frames[0][..], @frames[1][..], @frames[2][..], @frames[3][..]]
+  fringes.measure(Capture { width: @width, height: @height, frames, mask: @mask }, settings)
+}

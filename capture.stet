@@ -1,0 +1,35 @@
+// What the caller's camera saw, and the reading of each of its pixels.
+
+import ./grid { Grid }
+import ./reading { Fitter, Reading }
+import ./settings { Settings }
+
+// Each picture has width * height pixels, row by row from the top left.
+pub data Capture {
+  width: Int,
+  height: Int,
+  // The brightness at each of the four shifts, in the camera's counts.
+  frames: [[u16]; 4],
+  // Zero for each pixel to leave out, and anything else for one to use.
+  mask: [u8],
+}
+
+pub fn Capture.samples(self, pixel: Size) -> [u16; 4] {
+  [@frames[0][pixel], @frames[1][pixel], @frames[2][pixel], @frames[3][pixel]]
+}
+
+// Returns none unless there are some pixels, and the frames and the mask each have them all.
+pub fn Capture.grid(self) -> Grid? {
+  if @width < 1 or @height < 1 or @width.checked_mul(@height) != @mask.size { return none }
+  if @frames.any(frame => frame.size != @mask.size) { return none }
+  Grid { width: @width, height: @height }
+}
+
+pub fn Capture.readings(self, fitter: Fitter, settings: Settings) -> List<Reading> {
+  require every frame in @frames { frame.size == @mask.size }
+
+  List.filled_by(@mask.size, pixel => {
+    if @mask[pixel] == 0 { return Reading { mark: :masked } }
+    Reading(@samples(pixel), fitter, settings)
+  })
+}

@@ -1,0 +1,38 @@
+import ./bench { Bench }
+
+test "masked and washed-out pixels are marked, and the rest are read" {
+  var bench = Bench(4, 1, (_, _) => 0.25)
+  bench.mask = [0, 1, 1, 255]
+  bench.expose(1, 0, 0.25, amplitude: 100.0)
+
+  pixels = bench.measure().pixels
+  expect pixels.map(pixel => pixel.mark) == [:masked, :low_contrast, :measured, :measured]
+  expect pixels.map(pixel => pixel.wrapped_phase) == [0, 0, 16_384, 16_384]
+}
+
+test "a size that doesn't match the pictures is refused" {
+  frame = [u16(0); 6]
+  frames = [frame[..], frame[..], frame[..], frame[..]]
+  (width, height) = each((2, 2), (7, 1), (0, 6), (-2, -3), (Int.max_value(), Int.max_value()))
+  capture = Capture { width, height, frames, mask: [1, 1, 1, 1, 1, 1] }
+  expect measure(capture, Settings {}) fails :wrong_size
+}
+
+test "a short or empty picture is refused" {
+  var bench = Bench(3, 2, (_, _) => 0.0)
+  short = each(0..5)
+  if short < 4 { bench.frames[short].truncate(5) } else { bench.mask.truncate(5) }
+  expect bench.measure() fails :wrong_size
+  expect Bench(0, 0, (_, _) => 0.0).measure() fails :wrong_size
+}
+
+test "bad settings are refused" {
+  bench = Bench(1, 1, (_, _) => 0.0)
+  bad = each(-0.5, F64.nan(), F64.infinity())
+  expect bench.measure(Settings { shifts_degrees: [bad; 4] }) fails :bad_shifts
+  expect bench.measure(Settings { min_contrast: bad }) fails :bad_setting
+  expect bench.measure(Settings { min_contrast: 1.01 }) fails :bad_setting
+  expect bench.measure(Settings { min_amplitude: bad }) fails :bad_setting
+  expect bench.measure(Settings { min_amplitude: 0.0 }) fails :bad_setting
+  expect bench.measure(Settings { max_misfit: bad }) fails :bad_setting
+}

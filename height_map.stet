@@ -1,0 +1,18 @@
+// What the caller gets back.
+
+import ./phase { Wrapped }
+import ./reading { Mark }
+
+// If the mark isn't `measured`, the other fields hold 0.
+pub data Pixel {
+  mark: Mark,
+  // The phase that the frames gave, in 65,536ths of a cycle.
+  wrapped_phase: Wrapped = 0,
+}
+
+pub data HeightMap {
+  width: Size,
+  height: Size,
+  // Row by row from the top left.
+  pixels: List<Pixel>,
+} where pixels.size == width * height
