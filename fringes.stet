@@ -2,6 +2,7 @@
 
 import ./capture { Capture }
 import ./height_map { HeightMap, Pixel }
+import ./islands
 import ./reading { Fitter }
 import ./settings { Settings }
 
@@ -28,6 +29,13 @@ export fn measure(capture: Capture, settings: Settings) -> HeightMap fails Probl
   if not settings.are_in_range() { fail :bad_setting }
 
   readings = capture.readings(fitter, settings)
-  pixels = readings.map(reading => Pixel { mark: reading.mark, wrapped_phase: reading.phase })
-  HeightMap { width: grid.width, height: grid.height, pixels }
+  marks = readings.map(reading => reading.mark)
+  found = islands.find(grid, marks)
+
+  pixels = List.filled_by(marks.size, at => {
+    if marks[at] is not :measured { return Pixel { mark: marks[at] } }
+    Pixel { mark: :measured, island: found.labels[at], wrapped_phase: readings[at].phase }
+  })
+
+  HeightMap { width: grid.width, height: grid.height, pixels, island_count: found.count }
 }

@@ -36,3 +36,13 @@ test "bad settings are refused" {
   expect bench.measure(Settings { min_amplitude: 0.0 }) fails :bad_setting
   expect bench.measure(Settings { max_misfit: bad }) fails :bad_setting
 }
+
+test "the mask and low contrast both cut a mirror into islands" {
+  var bench = Bench(5, 2, (_, _) => 0.0)
+  bench.cover((x, _) => x == 1)
+  for y in 0..2 { bench.expose(3, y, 0.0, amplitude: 0.0) }
+
+  map = bench.measure()
+  expect map.island_count == 3
+  expect map.pixels.map(pixel => pixel.island) == [1, 0, 2, 0, 3, 1, 0, 2, 0, 3]
+}

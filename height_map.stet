@@ -6,6 +6,8 @@ import ./reading { Mark }
 // If the mark isn't `measured`, the other fields hold 0.
 pub data Pixel {
   mark: Mark,
+  // From 1 to the map's `island_count`, in the order of the islands' first pixels.
+  island: Size = 0,
   // The phase that the frames gave, in 65,536ths of a cycle.
   wrapped_phase: Wrapped = 0,
 }
@@ -15,4 +17,5 @@ pub data HeightMap {
   height: Size,
   // Row by row from the top left.
   pixels: List<Pixel>,
+  island_count: Size,
 } where pixels.size == width * height
