@@ -4,7 +4,9 @@ import ./capture { Capture }
 import ./height_map { HeightMap, Pixel }
 import ./islands
 import ./reading { Fitter }
+import ./reliability
 import ./settings { Settings }
+import ./unwrap { unwrap }
 
 pub type Problem = wrong_size | bad_shifts | bad_setting
 
@@ -30,11 +32,18 @@ export fn measure(capture: Capture, settings: Settings) -> HeightMap fails Probl
 
   readings = capture.readings(fitter, settings)
   marks = readings.map(reading => reading.mark)
+  wrapped = readings.map(reading => reading.phase)
   found = islands.find(grid, marks)
+  unwrapped = unwrap(grid, found, wrapped, reliability.rank(grid, marks, readings))
 
   pixels = List.filled_by(marks.size, at => {
     if marks[at] is not :measured { return Pixel { mark: marks[at] } }
-    Pixel { mark: :measured, island: found.labels[at], wrapped_phase: readings[at].phase }
+    Pixel {
+      mark: :measured,
+      island: found.labels[at],
+      wrapped_phase: wrapped[at],
+      unwrapped_phase: unwrapped[at],
+    }
   })
 
   HeightMap { width: grid.width, height: grid.height, pixels, island_count: found.count }

@@ -46,3 +46,17 @@ test "the mask and low contrast both cut a mirror into islands" {
   expect map.island_count == 3
   expect map.pixels.map(pixel => pixel.island) == [1, 0, 2, 0, 3, 1, 0, 2, 0, 3]
 }
+
+fn bowl(x: F64, y: F64) -> F64 { 0.004 * (x * x + y * y) - 0.2 * x + 0.05 * y }
+
+test "a bowl many cycles deep is unwrapped around a hole" {
+  var bench = Bench(40, 30, bowl)
+  bench.cover((x, y) => 10 <= x < 25 and 5 <= y < 20)
+
+  pixels = bench.measure().pixels
+  for at, pixel in pixels {
+    if bench.mask[at] == 0 { continue }
+    cycles = F64(pixel.unwrapped_phase - pixels[0].unwrapped_phase) / 65_536.0
+    expect pixel.mark == :measured and cycles.is_near(bowl(F64(at % 40), F64(at / 40)), 1e-4)
+  }
+}

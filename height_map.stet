@@ -10,6 +10,8 @@ pub data Pixel {
   island: Size = 0,
   // The phase that the frames gave, in 65,536ths of a cycle.
   wrapped_phase: Wrapped = 0,
+  // The same with its whole cycles restored, and the tilt still in it.
+  unwrapped_phase: Int = 0,
 }
 
 pub data HeightMap {

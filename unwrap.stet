@@ -1,0 +1,62 @@
+// Restores the whole cycles, working outward from each island's most reliable pixel.
+
+import ./frontier { Frontier }
+import ./grid { Grid }
+import ./islands { Islands }
+import ./phase { Wrapped, cycle }
+import ./reliability { Level }
+
+type Progress = left_out | unreached | waiting | done
+
+// Returns the unwrapped phases. Each island's most reliable pixel keeps its wrapped phase, and so
+// does each pixel that's in no island.
+pub fn unwrap(grid: Grid, found: Islands, wrapped: [Wrapped], levels: [Level]) -> List<Int> {
+  require found.labels.size == grid.size(), wrapped.size == grid.size(), levels.size == grid.size()
+  claim result.size == wrapped.size
+  claim every pixel, value in result { (value - wrapped[pixel]) % cycle == 0 }
+
+  var unwrapped = wrapped.map(value => Int(value)), frontier = Frontier()
+  var progress = found.labels.map(label => if label == 0 { Progress.left_out } else { :unreached })
+  for start in starting_pixels(found, levels) {
+    progress[start] = :waiting
+    frontier.push(start, levels[start])
+  }
+
+  while frontier.pop() is some(pixel) {
+    // A pixel follows the most reliable of its neighbors that are done.
+    var guide: Size? = none
+    for neighbor in grid.neighbors(pixel) {
+      next = neighbor else continue
+      match progress[next] {
+        :done => if guide is not some(best) or levels[next] > levels[best] { guide = next }
+        :unreached => {
+          progress[next] = :waiting
+          frontier.push(next, levels[next])
+        }
+        :left_out | :waiting => {}
+      }
+    }
+
+    if guide is some(from) {
+      unwrapped[pixel] = unwrapped[from] + phase.step(wrapped[from], wrapped[pixel])
+    }
+
+    progress[pixel] = :done
+  }
+
+  unwrapped
+}
+
+// Returns each island's most reliable pixel, or the first of several.
+fn starting_pixels(found: Islands, levels: [Level]) -> List<Size> {
+  var starts = List<Size>()
+  for pixel, label in found.labels {
+    if label > starts.size {
+      starts.push(pixel)  // Islands are numbered in the order of their first pixels.
+    } else if label > 0 and levels[pixel] > levels[starts[label - 1]] {
+      starts[label - 1] = pixel
+    }
+  }
+
+  starts
+}
