@@ -1,6 +1,7 @@
 // Turns four phase-shifted photographs of a mirror's fringes into its height map.
 
 import ./capture { Capture }
+import ./contradictions { mark_residues, mark_steep, mark_tears }
 import ./height_map { HeightMap, Pixel }
 import ./islands
 import ./reading { Fitter }
@@ -31,10 +32,16 @@ export fn measure(capture: Capture, settings: Settings) -> HeightMap fails Probl
   if not settings.are_in_range() { fail :bad_setting }
 
   readings = capture.readings(fitter, settings)
-  marks = readings.map(reading => reading.mark)
   wrapped = readings.map(reading => reading.phase)
+  without_residues = mark_residues(grid, readings.map(reading => reading.mark), wrapped)
+  usable = mark_steep(grid, without_residues, wrapped, settings.max_step)
+
+  levels = reliability.rank(grid, usable, readings)
+  unwrapped = unwrap(grid, islands.find(grid, usable), wrapped, levels)
+
+  // Tears can cut an island in two, and nothing trustworthy then joins the parts.
+  marks = mark_tears(grid, usable, unwrapped)
   found = islands.find(grid, marks)
-  unwrapped = unwrap(grid, found, wrapped, reliability.rank(grid, marks, readings))
 
   pixels = List.filled_by(marks.size, at => {
     if marks[at] is not :measured { return Pixel { mark: marks[at] } }

@@ -1,3 +1,5 @@
+import math { tau }
+import random
 import ./bench { Bench }
 
 test "masked and washed-out pixels are marked, and the rest are read" {
@@ -35,6 +37,8 @@ test "bad settings are refused" {
   expect bench.measure(Settings { min_amplitude: bad }) fails :bad_setting
   expect bench.measure(Settings { min_amplitude: 0.0 }) fails :bad_setting
   expect bench.measure(Settings { max_misfit: bad }) fails :bad_setting
+  expect bench.measure(Settings { max_step: bad }) fails :bad_setting
+  expect bench.measure(Settings { max_step: 0.51 }) fails :bad_setting
 }
 
 test "the mask and low contrast both cut a mirror into islands" {
@@ -58,5 +62,86 @@ test "a bowl many cycles deep is unwrapped around a hole" {
     if bench.mask[at] == 0 { continue }
     cycles = F64(pixel.unwrapped_phase - pixels[0].unwrapped_phase) / 65_536.0
     expect pixel.mark == :measured and cycles.is_near(bowl(F64(at % 40), F64(at / 40)), 1e-4)
+  }
+}
+
+// A spiral stair around the middle of a 20 by 20 picture, which no real surface could match.
+fn spiral(x: F64, y: F64) -> F64 { (y - 9.5).atan2(x - 9.5) / tau }
+
+fn expect_no_jumps(map: HeightMap) {
+  for a, here in map.pixels {
+    for b in [a + 1, a + map.width] {
+      there = map.pixels.get(b) else continue
+      is_beside = b == a + map.width or b % map.width != 0
+      if is_beside and here.mark is :measured and there.mark is :measured {
+        expect (here.unwrapped_phase - there.unwrapped_phase).abs() < 32_768
+        expect here.island == there.island
+      }
+    }
+  }
+}
+
+test "a spiral is marked at its center, and along one seam" {
+  map = Bench(20, 20, spiral).measure()
+  for at in [189, 190, 209, 210] { expect map.pixels[at].mark == :residue }
+  expect map.pixels.count(pixel => pixel.mark is :residue) == 4
+  expect 18 <= map.pixels.count(pixel => pixel.mark is :torn) <= 40
+  expect_no_jumps(map)
+}
+
+test "a spiral whose center is masked is still caught" {
+  var bench = Bench(20, 20, spiral)
+  bench.cover((x, y) => 6 <= x < 14 and 6 <= y < 14)
+
+  map = bench.measure()
+  expect map.pixels.any(pixel => pixel.mark is :torn)
+  expect_no_jumps(map)
+}
+
+test "fringes that grow too close to count cut off what's beyond them" {
+  // The step from x to x + 1 is 0.03 x + 0.015, which is from 0.4 to 0.6 for x from 13 to 19.
+  map = Bench(30, 1, (x, _) => 0.015 * x * x).measure()
+  for x, pixel in map.pixels {
+    expect (pixel.mark, pixel.island)
+      == if x < 13 { (:measured, 1) } else if x <= 20 { (:too_steep, 0) } else { (:measured, 2) }
+  }
+}
+
+// A bowl with up to a whole cycle of noise, and with masked and washed-out pixels all over it.
+fn noisy_bench(seed: u32) -> Bench {
+  var rng = random.new(seed)
+  (width, height, noise) = (rng.between(1, 12), rng.between(1, 12), rng.float())
+  var bench = Bench(width, height, (x, y) => bowl(x, y) + noise * rng.float())
+  bench.cover((_, _) => rng.chance(0.1))
+  for _ in 0..width {
+    bench.expose(rng.below(width), rng.below(height), rng.float(), 1000.0)
+  }
+
+  bench
+}
+
+test "noise never leaves a jump, or changes a phase by part of a cycle" (seed: u32) {
+  map = noisy_bench(seed).measure(Settings { max_step: each(0.4, 0.5) })
+  expect_no_jumps(map)
+  for pixel in map.pixels {
+    expect (pixel.unwrapped_phase - pixel.wrapped_phase) % 65_536 == 0
+    expect (pixel.island > 0) == (pixel.mark is :measured)
+  }
+}
+
+test "a patch of noise doesn't spoil the bowl around it" (seed: u32) {
+  var rng = random.new(seed), bench = Bench(20, 20, bowl)
+  for y in 7..13 {
+    for x in 7..13 { bench.expose(x, y, rng.float()) }
+  }
+
+  // The noise and the pixels that touch it may be marked, but nothing else.
+  pixels = bench.measure().pixels
+  for at, pixel in pixels {
+    (x, y) = (at % 20, at / 20)
+    if 6 <= x <= 13 and 6 <= y <= 13 { continue }
+    cycles = F64(pixel.unwrapped_phase - pixels[0].unwrapped_phase) / 65_536.0
+    expect pixel.mark == :measured and pixel.island == 1
+    expect cycles.is_near(bowl(F64(x), F64(y)), 1e-4)
   }
 }

@@ -5,7 +5,20 @@ import ./phase { Wrapped }
 import ./settings { Settings }
 
 // Whether a pixel has a height, and if not, why.
-pub type Mark = measured | masked | low_contrast | frames_disagree
+pub type Mark =
+  | measured
+  // The caller's mask left it out.
+  | masked
+  // Its fringes are too faint.
+  | low_contrast
+  // No cosine fits its four brightnesses, as when something moved between frames.
+  | frames_disagree
+  // It's in a square of four pixels around which the phase doesn't return to where it began.
+  | residue
+  // The fringes are too close together to count.
+  | too_steep
+  // It and a neighbor were reached by routes that disagree about the whole cycles.
+  | torn
 
 // All that later stages know of a pixel. One that can't be used keeps nothing of what the camera
 // saw there, so it has nothing to guide a neighbor with.

@@ -13,6 +13,8 @@ pub data Settings {
   // A pixel's frames disagree if they miss the best cosine by more than this fraction of b, as a
   // root mean square. Above 0.
   max_misfit: F64 = 0.25,
+  // Neighbors are too steep if they're this many cycles apart, or more. Above 0, and at most 0.5.
+  max_step: F64 = 0.4,
 }
 
 // Returns settings for shifts of a quarter cycle each.
@@ -20,7 +22,10 @@ export fn default_settings() -> Settings { Settings {} }
 
 // Whether each number is in its range. The shifts are judged by the fit that uses them.
 pub fn Settings.are_in_range(self) -> Bool {
-  0.0 <= @min_contrast <= 1.0 and is_positive(@min_amplitude) and is_positive(@max_misfit)
+  0.0 <= @min_contrast <= 1.0
+    and is_positive(@min_amplitude)
+    and is_positive(@max_misfit)
+    and 0.0 < @max_step <= 0.5
 }
 
 fn is_positive(number: F64) -> Bool { number.is_finite() and number > 0.0 }
