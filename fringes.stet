@@ -2,11 +2,14 @@
 
 import ./capture { Capture }
 import ./contradictions { mark_residues, mark_steep, mark_tears }
+import ./grid { Grid }
 import ./height_map { HeightMap, Pixel }
 import ./islands
-import ./reading { Fitter }
+import ./phase { Wrapped, cycle }
+import ./reading { Fitter, Mark }
 import ./reliability
 import ./settings { Settings }
+import ./tilt
 import ./unwrap { unwrap }
 
 pub type Problem = wrong_size | bad_shifts | bad_setting
@@ -38,20 +41,41 @@ export fn measure(capture: Capture, settings: Settings) -> HeightMap fails Probl
 
   levels = reliability.rank(grid, usable, readings)
   unwrapped = unwrap(grid, islands.find(grid, usable), wrapped, levels)
+  level(grid, mark_tears(grid, usable, unwrapped), wrapped, unwrapped, settings.nm_per_cycle)
+}
 
-  // Tears can cut an island in two, and nothing trustworthy then joins the parts.
-  marks = mark_tears(grid, usable, unwrapped)
+// Labels the islands, removes the tilt, and turns phases into heights.
+fn level(
+  grid: Grid,
+  marks: [Mark],
+  wrapped: [Wrapped],
+  unwrapped: [Int],
+  nm_per_cycle: F64,
+) -> HeightMap {
+  // The islands are found afresh, since a tear can cut one in two.
   found = islands.find(grid, marks)
+  planes = tilt.fit(grid, found, unwrapped)
+  nm_per_unit = nm_per_cycle / F64(cycle)
 
   pixels = List.filled_by(marks.size, at => {
     if marks[at] is not :measured { return Pixel { mark: marks[at] } }
+
+    island = found.labels[at]
     Pixel {
       mark: :measured,
-      island: found.labels[at],
+      island,
+      height_nm: planes.height_above(grid, at, island, unwrapped[at]) * nm_per_unit,
       wrapped_phase: wrapped[at],
       unwrapped_phase: unwrapped[at],
     }
   })
 
-  HeightMap { width: grid.width, height: grid.height, pixels, island_count: found.count }
+  HeightMap {
+    width: grid.width,
+    height: grid.height,
+    pixels,
+    island_count: found.count,
+    tilt_x_nm: planes.slope_x * nm_per_unit,
+    tilt_y_nm: planes.slope_y * nm_per_unit,
+  }
 }

@@ -32,6 +32,7 @@ test "bad settings are refused" {
   bench = Bench(1, 1, (_, _) => 0.0)
   bad = each(-0.5, F64.nan(), F64.infinity())
   expect bench.measure(Settings { shifts_degrees: [bad; 4] }) fails :bad_shifts
+  expect bench.measure(Settings { nm_per_cycle: bad }) fails :bad_setting
   expect bench.measure(Settings { min_contrast: bad }) fails :bad_setting
   expect bench.measure(Settings { min_contrast: 1.01 }) fails :bad_setting
   expect bench.measure(Settings { min_amplitude: bad }) fails :bad_setting
@@ -126,6 +127,11 @@ test "noise never leaves a jump, or changes a phase by part of a cycle" (seed: u
   for pixel in map.pixels {
     expect (pixel.unwrapped_phase - pixel.wrapped_phase) % 65_536 == 0
     expect (pixel.island > 0) == (pixel.mark is :measured)
+    expect if pixel.mark is :measured {
+      pixel.height_nm.is_finite()
+    } else {
+      pixel.height_nm.is_nan()
+    }
   }
 }
 
@@ -144,4 +150,51 @@ test "a patch of noise doesn't spoil the bowl around it" (seed: u32) {
     expect pixel.mark == :measured and pixel.island == 1
     expect cycles.is_near(bowl(F64(x), F64(y)), 1e-4)
   }
+}
+
+test "a tilted dome comes back level, in nanometers" {
+  // The dome is 0.01 r * r cycles, and r * r has a mean of 20 over these 11 by 11 pixels.
+  bench = Bench(11, 11, (x, y) => {
+    0.2 * x - 0.1 * y - 0.01 * ((x - 5.0).powi(2) + (y - 5.0).powi(2))
+  })
+
+  map = bench.measure(Settings { nm_per_cycle: 250.0 })
+  expect map.tilt_x_nm.is_near(50.0, 0.01) and map.tilt_y_nm.is_near(-25.0, 0.01)
+  for at, pixel in map.pixels {
+    r_squared = (at % 11 - 5).pow(2) + (at / 11 - 5).pow(2)
+    expect pixel.height_nm.is_near(2.5 * F64(20 - r_squared), 0.01)
+  }
+}
+
+test "a step between two islands isn't mistaken for tilt" {
+  var bench = Bench(9, 4, (x, _) => 0.1 * x + if x > 4.0 { 7.3 } else { 0.0 })
+  bench.cover((x, _) => x == 4)
+
+  map = bench.measure()
+  expect map.island_count == 2 and map.tilt_x_nm.is_near(31.64, 0.01)
+  for pixel in map.pixels {
+    expect pixel.mark is :masked or pixel.height_nm.is_near(0.0, 0.01)
+  }
+}
+
+test "a picture with nothing to measure has no islands and no tilt" {
+  var bench = Bench(3, 3, bowl)
+  bench.cover((_, _) => true)
+  map = bench.measure()
+  expect map.island_count == 0 and map.tilt_x_nm == 0.0 and map.tilt_y_nm == 0.0
+}
+
+test "what was seen at masked and washed-out pixels changes nothing" (seed: u32, junk: [u16; 4]) {
+  var bench = noisy_bench(seed), rng = random.new(seed)
+  before = bench.measure()
+  for at, pixel in before.pixels {
+    if pixel.mark is :masked {
+      for k in 0..4 { bench.frames[k][at] = junk[(at + k) % 4] }
+    } else if pixel.mark is :low_contrast {
+      bench.expose(at % bench.width, at / bench.width, rng.float(), 3000.0)
+    }
+  }
+
+  // The maps are compared as text, since NaN doesn't equal itself.
+  expect "{bench.measure()}" == "{before}"
 }

@@ -5,6 +5,9 @@ pub data Settings {
   // The phase that was added for each frame, which shows a + b cos(phase + shift). If hills come
   // out as valleys, negate these.
   shifts_degrees: [F64; 4] = [0.0, 90.0, 180.0, 270.0],
+  // The height of one cycle, which is half the wavelength for light that meets the mirror squarely.
+  // Above 0. The default is for a helium-neon laser.
+  nm_per_cycle: F64 = 316.4,
   // A pixel has low contrast if b / a is below this. From 0 to 1.
   min_contrast: F64 = 0.1,
   // It also has low contrast if b is below this many of the camera's counts, since noise in the
@@ -17,12 +20,13 @@ pub data Settings {
   max_step: F64 = 0.4,
 }
 
-// Returns settings for shifts of a quarter cycle each.
+// Returns settings for a helium-neon laser, and shifts of a quarter cycle each.
 export fn default_settings() -> Settings { Settings {} }
 
 // Whether each number is in its range. The shifts are judged by the fit that uses them.
 pub fn Settings.are_in_range(self) -> Bool {
-  0.0 <= @min_contrast <= 1.0
+  is_positive(@nm_per_cycle)
+    and 0.0 <= @min_contrast <= 1.0
     and is_positive(@min_amplitude)
     and is_positive(@max_misfit)
     and 0.0 < @max_step <= 0.5
