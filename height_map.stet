@@ -26,3 +26,27 @@ pub data HeightMap {
   tilt_x_nm: F64,
   tilt_y_nm: F64,
 } where pixels.size == width * height
+
+// Returns how far one pixel is above another, in nanometers. Pixel (x, y) is number y * width + x.
+// There's no answer unless both are in the map, and measured, and on the same island.
+export fn HeightMap.difference_nm(self, pixel: Int, reference: Int) -> F64? {
+  a = try @pixels.get(pixel)
+  b = try @pixels.get(reference)
+  if a.mark is not :measured or b.mark is not :measured or a.island != b.island { return none }
+  a.height_nm - b.height_nm
+}
+
+// Returns a heading, and then a line for each pixel. One that isn't measured has only its mark.
+export fn HeightMap.to_csv(self) -> Text {
+  var csv = "x,y,mark,island,height_nm\n"
+  for at, pixel in @pixels {
+    csv.add("{at % @width},{at / @width},{pixel.mark.name},")
+    if pixel.mark is :measured {
+      csv.add("{pixel.island},{pixel.height_nm.to_fixed(3)}\n")
+    } else {
+      csv.add(",\n")
+    }
+  }
+
+  csv
+}

@@ -1,5 +1,6 @@
 // Tests the built library through its C header.
 #include <stdio.h>
+#include <string.h>
 #include "camera.h"
 
 #define EXPECT(condition) \
@@ -33,6 +34,30 @@ static void test_marks(void) {
   fringes_drop_HeightMap(&map);
 }
 
+// Two ridges, each half a cycle high, with a gap between them.
+static Spot ridges(int x, int y) {
+  static const double cycles[] = {0, 0.25, 0.5, 0.25, 0};
+  return (Spot){.cycles = x == 5 ? 0 : cycles[x % 6] + y, .contrast = 0.9, .is_masked = x == 5};
+}
+
+static void test_differences(void) {
+  fringes_HeightMap map = measure(11, 1, ridges, 0);
+  EXPECT(map.island_count == 2 && isnan(map.pixels.data[5].height_nm));
+  fringes_F64OrNone within = fringes_HeightMap_difference_nm(&map, 8, 6);
+  EXPECT(within.is_some && fabs(within.value - 158.2) < 0.01);
+  EXPECT(!fringes_HeightMap_difference_nm(&map, 8, 0).is_some);
+  fringes_drop_HeightMap(&map);
+}
+
+static void test_csv(void) {
+  fringes_HeightMap map = measure(3, 1, strip, 0);
+  fringes_Text csv = fringes_HeightMap_to_csv(&map);
+  const char *expected = "x,y,mark,island,height_nm\n0,0,masked,,\n1,0,low_contrast,,\n2,0,measured,1,0.000\n";
+  EXPECT(csv.size == strlen(expected) && memcmp(csv.data, expected, csv.size) == 0);
+  fringes_drop_Text(&csv);
+  fringes_drop_HeightMap(&map);
+}
+
 static void expect_refusal(fringes_Capture capture, fringes_Settings settings, fringes_Problem problem) {
   fringes_HeightMapOrProblem result = fringes_measure(&capture, &settings);
   EXPECT(result.kind == fringes_HeightMapOrProblem_failed && result.failed == problem);
@@ -57,6 +82,8 @@ static void test_mistakes_are_refused(void) {
 
 int main(void) {
   test_marks();
+  test_differences();
+  test_csv();
   test_mistakes_are_refused();
   puts("The C tests passed.");
 }

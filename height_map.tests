@@ -1,0 +1,31 @@
+fn two_islands() -> HeightMap {
+  pixels: List<Pixel> = [
+    Pixel { mark: :measured, island: 1, height_nm: -1.25 },
+    Pixel { mark: :masked },
+    Pixel { mark: :measured, island: 2, height_nm: 0.0 },
+    Pixel { mark: :measured, island: 1, height_nm: 1.25 },
+    Pixel { mark: :torn },
+    Pixel { mark: :low_contrast },
+  ]
+  HeightMap { width: 3, height: 2, pixels, island_count: 2, tilt_x_nm: 0.0, tilt_y_nm: 0.0 }
+}
+
+test "a difference is given only within an island" {
+  map = two_islands()
+  expect map.difference_nm(3, 0) == 2.5 and map.difference_nm(2, 2) == 0.0
+  (a, b) = each((0, 2), (0, 1), (1, 4), (4, 4), (0, 6), (-1, 0))
+  expect map.difference_nm(a, b) is none and map.difference_nm(b, a) is none
+}
+
+test "a CSV has every pixel, and no number for one that isn't measured" {
+  expect two_islands().to_csv() == """
+    x,y,mark,island,height_nm
+    0,0,measured,1,-1.250
+    1,0,masked,,
+    2,0,measured,2,0.000
+    0,1,measured,1,1.250
+    1,1,torn,,
+    2,1,low_contrast,,
+
+    """
+}
