@@ -6,6 +6,7 @@ import ./grid { Grid }
 import ./height_map { HeightMap, Pixel }
 import ./islands
 import ./phase { Wrapped, cycle }
+import ./picture
 import ./reading { Fitter, Mark }
 import ./reliability
 import ./settings { Settings }

@@ -1,5 +1,5 @@
 #!/bin/sh
-# Builds the library for C, and runs the C tests against it. It runs in the package's folder.
+# Builds the library for C, and runs the C tests and the demo. It runs in the package's folder.
 set -eu
 
 stet build --lib c fringes.stet -o dist/c
@@ -10,3 +10,10 @@ compile() {
 
 compile test
 dist/test
+
+compile demo
+cd dist
+rm -f heights.csv heights.ppm
+./demo
+test "$(wc -l < heights.csv)" -eq 160001
+test "$(wc -c < heights.ppm)" -eq 480015

@@ -1,0 +1,55 @@
+// Measures a simulated mirror, and writes heights.csv and heights.ppm in the current folder.
+#include <stdio.h>
+#include "camera.h"
+
+enum { SIZE = 400 };
+
+// A tilted, slightly dished mirror with a hole, a strut across it, a smudge and a chip.
+static Spot mirror(int x, int y) {
+  double u = (x - 200) / 190.0, v = (y - 200) / 190.0, r = hypot(u, v);
+  double bump = 0.8 * exp(-30 * (pow(u + 0.45, 2) + pow(v - 0.3, 2)));
+  Spot spot = {.cycles = 9 * u + 4 * v + 1.5 * r * r + bump, .contrast = 0.8};
+  spot.is_masked = r > 1 || r < 0.15 || fabs(v + 0.55) < 0.02;
+  spot.contrast *= 1 - exp(-pow(hypot(u - 0.5, v - 0.35) / 0.16, 4));
+  if (hypot(u + 0.4, v + 0.25) < 0.07) spot.cycles += rand() / (double)RAND_MAX;
+  return spot;
+}
+
+static bool save(const char *name, const void *data, size_t size) {
+  FILE *file = fopen(name, "wb");
+  bool is_saved = file && fwrite(data, 1, size, file) == size;
+  if (file && fclose(file) != 0) is_saved = false;
+  if (!is_saved) perror(name);
+  return is_saved;
+}
+
+int main(void) {
+  fringes_Capture capture = photograph(SIZE, SIZE, mirror, 40);
+  fringes_Settings settings = fringes_default_settings();
+  fringes_HeightMapOrProblem result = fringes_measure(&capture, &settings);
+  free_capture(&capture);
+  if (result.kind == fringes_HeightMapOrProblem_failed) {
+    fringes_Text reason = fringes_explain(result.failed);
+    fprintf(stderr, "Can't measure: %.*s\n", (int)reason.size, reason.data);
+    fringes_drop_Text(&reason);
+    return 1;
+  }
+
+  fringes_HeightMap *map = &result.ok;
+  size_t measured = 0, doubtful = 0;
+  for (size_t i = 0; i < map->pixels.size; i++) {
+    fringes_Mark mark = map->pixels.data[i].mark;
+    if (mark == fringes_Mark_measured) measured++;
+    else if (mark != fringes_Mark_masked) doubtful++;
+  }
+  printf("%zu pixels measured on %d islands, and %zu doubtful\n", measured, (int)map->island_count, doubtful);
+  printf("Tilt removed: %.2f nm a pixel across, %.2f down\n", map->tilt_x_nm, map->tilt_y_nm);
+
+  fringes_Text csv = fringes_HeightMap_to_csv(map);
+  fringes_U8List ppm = fringes_to_ppm(map);
+  bool is_saved = save("heights.csv", csv.data, csv.size) && save("heights.ppm", ppm.data, ppm.size);
+  fringes_drop_Text(&csv);
+  fringes_drop_U8List(&ppm);
+  fringes_drop_HeightMap(map);
+  return is_saved ? 0 : 1;
+}
