@@ -80,10 +80,62 @@ static void test_mistakes_are_refused(void) {
   free_capture(&capture);
 }
 
+enum { WIDTH = 4000, HEIGHT = 3000 };
+
+// Some 600 fringes of tilt over a dish 30 cycles deep, with a hole in the middle.
+static double dish_cycles(int x, int y) { return 30 * pow(hypot(x - 2000, y - 1500) / 1490, 2); }
+
+static Spot dish(int x, int y) {
+  double r = hypot(x - 2000, y - 1500);
+  return (Spot){dish_cycles(x, y) + 0.2 * x - 0.05 * y, 0.6, .is_masked = r > 1490 || r < 200};
+}
+
+static void test_a_full_size_mirror_has_its_true_shape(void) {
+  fringes_HeightMap map = measure(WIDTH, HEIGHT, dish, 60);
+  EXPECT(map.island_count == 1);
+  EXPECT(fabs(map.tilt_x_nm - 0.2 * 316.4) < 1e-4 && fabs(map.tilt_y_nm + 0.05 * 316.4) < 1e-4);
+
+  double mean_cycles = 15 * (1 + pow(200.0 / 1490, 2));
+  for (int i = 0; i < WIDTH * HEIGHT; i++) {
+    int x = i % WIDTH, y = i / WIDTH;
+    fringes_Pixel pixel = map.pixels.data[i];
+    EXPECT(pixel.mark == (dish(x, y).is_masked ? fringes_Mark_masked : fringes_Mark_measured));
+    if (pixel.mark == fringes_Mark_masked) continue;
+    EXPECT(fabs(pixel.height_nm - 316.4 * (dish_cycles(x, y) - mean_cycles)) < 4.5);  // The noise allows 4.
+  }
+  fringes_drop_HeightMap(&map);
+}
+
+// Rough enough to leave contradictions all over, but not to break the picture up.
+static Spot rough(int x, int y) {
+  return (Spot){.cycles = 0.1 * (x + y) + 0.44 * rand() / RAND_MAX, .contrast = 0.9};
+}
+
+static void expect_agreement(fringes_Pixel a, fringes_Pixel b) {
+  if (a.mark != fringes_Mark_measured || b.mark != fringes_Mark_measured) return;
+  EXPECT(a.island == b.island && llabs(a.unwrapped_phase - b.unwrapped_phase) < fringes_cycle / 2);
+}
+
+static void test_a_full_size_rough_surface_has_no_jumps(void) {
+  fringes_HeightMap map = measure(WIDTH, HEIGHT, rough, 0);
+  fringes_Pixel *pixels = map.pixels.data;
+  int measured = 0;
+  for (int i = 0; i < WIDTH * HEIGHT; i++) {
+    measured += pixels[i].mark == fringes_Mark_measured;
+    EXPECT((pixels[i].unwrapped_phase - pixels[i].wrapped_phase) % fringes_cycle == 0);
+    if (i % WIDTH > 0) expect_agreement(pixels[i - 1], pixels[i]);
+    if (i >= WIDTH) expect_agreement(pixels[i - WIDTH], pixels[i]);
+  }
+  EXPECT(measured > WIDTH * HEIGHT / 2 && measured < WIDTH * HEIGHT);
+  fringes_drop_HeightMap(&map);
+}
+
 int main(void) {
   test_marks();
   test_differences();
   test_csv();
   test_mistakes_are_refused();
+  test_a_full_size_mirror_has_its_true_shape();
+  test_a_full_size_rough_surface_has_no_jumps();
   puts("The C tests passed.");
 }
