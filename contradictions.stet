@@ -11,7 +11,7 @@ pub fn mark_residues(grid: Grid, marks: [Mark], wrapped: [Wrapped]) -> List<Mark
 
   var marked = copy marks
   for a in 0..marks.size {
-    [_, right, _, below] = grid.neighbors(a)
+    [_, below, _, right] = grid.neighbors(a)
     b = right else continue
     c = below else continue
     d = c + 1

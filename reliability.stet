@@ -22,7 +22,7 @@ pub fn rank(grid: Grid, marks: [Mark], readings: [Reading]) -> List<Level> {
   List.filled_by(marks.size, pixel => {
     if marks[pixel] is not :measured { return 0 }
 
-    [left, right, above, below] = grid.neighbors(pixel)
+    [above, below, left, right] = grid.neighbors(pixel)
     bends = bend(marks, readings, left, pixel, right) + bend(marks, readings, above, pixel, below)
     level_of(F64(bends) + F64(cycle) / F64(readings[pixel].amplitude))
   })
