@@ -25,11 +25,13 @@ pub fn Capture.grid(self) -> Grid? {
   Grid { width: @width, height: @height }
 }
 
+pub fn Capture.reading(self, pixel: Size, fitter: Fitter, settings: Settings) -> Reading {
+  if @mask[pixel] == 0 { return Reading { mark: :masked } }
+  Reading(@samples(pixel), fitter, settings)
+}
+
 pub fn Capture.readings(self, fitter: Fitter, settings: Settings) -> List<Reading> {
   require every frame in @frames { frame.size == @mask.size }
 
-  List.filled_by(@mask.size, pixel => {
-    if @mask[pixel] == 0 { return Reading { mark: :masked } }
-    Reading(@samples(pixel), fitter, settings)
-  })
+  List.filled_by(@mask.size, pixel => @reading(pixel, fitter, settings))
 }

@@ -5,12 +5,22 @@ import ./grid { Grid }
 import ./phase { Wrapped, cycle, half_cycle, step }
 import ./reading { Mark }
 
+// Whether the only change is that some measured pixels have been given the mark.
+pub spec fn only_adds(mark: Mark, before: [Mark], after: [Mark]) -> Bool {
+  after.size == before.size and every pixel in 0..before.size {
+    after[pixel] == before[pixel] or (before[pixel] is :measured and after[pixel] == mark)
+  }
+}
+
 // Marks each square of four pixels whose far corner gets a different phase by its two routes.
 pub fn mark_residues(grid: Grid, marks: [Mark], wrapped: [Wrapped]) -> List<Mark> {
   require marks.size == grid.size(), wrapped.size == marks.size
+  claim only_adds(:residue, marks, result)
 
   var marked = copy marks
   for a in 0..marks.size {
+    invariant only_adds(:residue, marks, marked)
+
     [_, below, _, right] = grid.neighbors(a)
     b = right else continue
     c = below else continue
@@ -29,6 +39,7 @@ pub fn mark_residues(grid: Grid, marks: [Mark], wrapped: [Wrapped]) -> List<Mark
 // that keeps steepening leaves no residue, and past this point it would seem to turn around.
 pub fn mark_steep(grid: Grid, marks: [Mark], wrapped: [Wrapped], max_step: F64) -> List<Mark> {
   require marks.size == grid.size(), wrapped.size == marks.size
+  claim only_adds(:too_steep, marks, result)
 
   limit = max_step * F64(cycle)
   mark_pairs(grid, marks, :too_steep, (a, b) => F64(step(wrapped[a], wrapped[b]).abs()) >= limit)
@@ -38,6 +49,14 @@ pub fn mark_steep(grid: Grid, marks: [Mark], wrapped: [Wrapped], max_step: F64) 
 // does around a residue, or around a hole that hides one.
 pub fn mark_tears(grid: Grid, marks: [Mark], unwrapped: [Int]) -> List<Mark> {
   require marks.size == grid.size(), unwrapped.size == marks.size
+  claim only_adds(:torn, marks, result)
+  claim every a in 0..marks.size {
+    every b in 0..marks.size {
+      if grid.are_neighbors(a, b) and result[a] is :measured and result[b] is :measured {
+        (unwrapped[a] - unwrapped[b]).abs() < half_cycle
+      }
+    }
+  }
 
   mark_pairs(grid, marks, :torn, (a, b) => (unwrapped[a] - unwrapped[b]).abs() >= half_cycle)
 }

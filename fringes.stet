@@ -31,6 +31,41 @@ export fn explain(problem: Problem) -> Text { "{problem}" }
 
 // Measures the mirror in a capture. A bad pixel is marked, and never fails the call.
 export fn measure(capture: Capture, settings: Settings) -> HeightMap fails Problem {
+  // It fails for the caller's mistakes, and for nothing else.
+  claim succeeds
+    == (capture.width >= 1
+      and capture.height >= 1
+      and capture.mask.size == capture.width * capture.height
+      and (every frame in capture.frames { frame.size == capture.mask.size })
+      and Fitter.new(settings.shifts_degrees) is not none
+      and settings.are_in_range())
+  claim if succeeds {
+    result.width == capture.width and result.height == capture.height
+  }
+
+  // The mask is obeyed.
+  claim if succeeds {
+    every at, pixel in result.pixels { (pixel.mark is :masked) == (capture.mask[at] == 0) }
+  }
+
+  // A measured pixel has the phase that its own frames gave, plus whole cycles.
+  claim if succeeds and Fitter.new(settings.shifts_degrees) is some(fitter) {
+    every at, pixel in result.pixels {
+      if pixel.mark is :measured {
+        reading = capture.reading(at, fitter, settings)
+        reading.mark is :measured
+          and pixel.wrapped_phase == reading.phase
+          and (pixel.unwrapped_phase - reading.phase) % 65_536 == 0
+      }
+    }
+  }
+
+  // Measured neighbors are less than half a cycle apart, and other pixels have no height.
+  claim if succeeds { result.has_no_jumps() }
+  claim if succeeds {
+    every pixel in result.pixels { pixel.mark is :measured or pixel.height_nm.is_nan() }
+  }
+
   grid = capture.grid() else fail :wrong_size
   fitter = Fitter.new(settings.shifts_degrees) else fail :bad_shifts
   if not settings.are_in_range() { fail :bad_setting }
@@ -53,6 +88,17 @@ fn level(
   unwrapped: [Int],
   nm_per_cycle: F64,
 ) -> HeightMap {
+  require marks.size == grid.size(), wrapped.size == marks.size, unwrapped.size == marks.size
+  claim result.width == grid.width and result.height == grid.height
+  claim every at, pixel in result.pixels {
+    pixel.mark == marks[at]
+      and if pixel.mark is :measured {
+        pixel.wrapped_phase == wrapped[at] and pixel.unwrapped_phase == unwrapped[at]
+      } else {
+        pixel.height_nm.is_nan()
+      }
+  }
+
   // The islands are found afresh, since a tear can cut one in two.
   found = islands.find(grid, marks)
   planes = tilt.fit(grid, found, unwrapped)

@@ -4,9 +4,21 @@ pub data Grid { width: Size, height: Size } where width >= 1 and height >= 1
 
 pub fn Grid.size(self) -> Int { @width * @height }
 
+// Whether two pixels share a side. The end of one row doesn't touch the start of the next.
+pub spec fn Grid.are_neighbors(self, a: Int, b: Int) -> Bool {
+  (first, second) = (min(a, b), max(a, b))
+  0 <= first
+    and second < @width * @height
+    and (second == first + @width or (second == first + 1 and second % @width != 0))
+}
+
 // Returns the pixels above, below, to the left and to the right, or none at the picture's edge.
 // The sides come last so that a fill which keeps a stack runs along the rows, as memory does.
-pub inline fn Grid.neighbors(self, pixel: Size) -> [Size?; 4] {
+pub fn Grid.neighbors(self, pixel: Size) -> [Size?; 4] {
+  claim if pixel < @width * @height {
+    every other: Size { result.has(some(other)) == @are_neighbors(pixel, other) }
+  }
+
   x = pixel % @width
   [
     if pixel >= @width { pixel - @width } else { none },

@@ -1,5 +1,6 @@
 // What the caller gets back.
 
+import ./grid { Grid }
 import ./phase { Wrapped }
 import ./reading { Mark }
 
@@ -25,7 +26,19 @@ pub data HeightMap {
   // The tilt that was removed, in nanometers for each pixel to the right and for each pixel down.
   tilt_x_nm: F64,
   tilt_y_nm: F64,
-} where pixels.size == width * height
+} where width >= 1 and height >= 1 and pixels.size == width * height
+
+pub spec fn HeightMap.grid(self) -> Grid { Grid { width: @width, height: @height } }
+
+pub spec fn HeightMap.has_no_jumps(self) -> Bool {
+  every a, here in @pixels {
+    every b, there in @pixels {
+      if @grid().are_neighbors(a, b) and here.mark is :measured and there.mark is :measured {
+        (here.unwrapped_phase - there.unwrapped_phase).abs() < 32_768
+      }
+    }
+  }
+}
 
 // Returns how far one pixel is above another, in nanometers. Pixel (x, y) is number y * width + x.
 // There's no answer unless both are in the map, and measured, and on the same island.
