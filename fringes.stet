@@ -66,6 +66,9 @@ export fn measure(capture: Capture, settings: Settings) -> HeightMap fails Probl
     every pixel in result.pixels { pixel.mark is :measured or pixel.height_nm.is_nan() }
   }
 
+  // Two pixels have the same label exactly when measured pixels join them.
+  claim if succeeds { result.has_true_islands() }
+
   grid = capture.grid() else fail :wrong_size
   fitter = Fitter.new(settings.shifts_degrees) else fail :bad_shifts
   if not settings.are_in_range() { fail :bad_setting }
@@ -90,6 +93,7 @@ fn level(
 ) -> HeightMap {
   require marks.size == grid.size(), wrapped.size == marks.size, unwrapped.size == marks.size
   claim result.width == grid.width and result.height == grid.height
+  claim result.marks() == marks and result.has_true_islands()
   claim every at, pixel in result.pixels {
     pixel.mark == marks[at]
       and if pixel.mark is :measured {

@@ -1,6 +1,7 @@
 // What the caller gets back.
 
 import ./grid { Grid }
+import ./islands { are_joined }
 import ./phase { Wrapped }
 import ./reading { Mark }
 
@@ -40,9 +41,28 @@ pub spec fn HeightMap.has_no_jumps(self) -> Bool {
   }
 }
 
+pub spec fn HeightMap.marks(self) -> [Mark] { @pixels.map(pixel => pixel.mark) }
+
+// Whether just the measured pixels have labels, and two share one exactly when a path joins them.
+pub spec fn HeightMap.has_true_islands(self) -> Bool {
+  every a, here in @pixels {
+    here.island <= @island_count
+      and (here.island > 0) == (here.mark is :measured)
+      and every b, there in @pixels {
+        if here.island > 0 {
+          (here.island == there.island) == are_joined(@grid(), @marks(), a, b)
+        }
+      }
+  }
+}
+
 // Returns how far one pixel is above another, in nanometers. Pixel (x, y) is number y * width + x.
 // There's no answer unless both are in the map, and measured, and on the same island.
 export fn HeightMap.difference_nm(self, pixel: Int, reference: Int) -> F64? {
+  claim if @has_true_islands() {
+    (result is not none) == are_joined(@grid(), @marks(), pixel, reference)
+  }
+
   a = try @pixels.get(pixel)
   b = try @pixels.get(reference)
   if a.mark is not :measured or b.mark is not :measured or a.island != b.island { return none }
