@@ -32,6 +32,8 @@ pub fn Capture.reading(self, pixel: Size, fitter: Fitter, settings: Settings) ->
 
 pub fn Capture.readings(self, fitter: Fitter, settings: Settings) -> List<Reading> {
   require every frame in @frames { frame.size == @mask.size }
+  claim result.size == @mask.size
+  claim every pixel, reading in result { identical(reading, @reading(pixel, fitter, settings)) }
 
   List.filled_by(@mask.size, pixel => @reading(pixel, fitter, settings))
 }

@@ -7,7 +7,7 @@ import ./height_map { HeightMap, Pixel }
 import ./islands
 import ./phase { Wrapped, cycle }
 import ./picture
-import ./reading { Fitter, Mark }
+import ./reading { Fitter, Mark, has_contrast }
 import ./reliability
 import ./settings { Settings }
 import ./tilt
@@ -81,6 +81,33 @@ export fn measure(capture: Capture, settings: Settings) -> HeightMap fails Probl
   levels = reliability.rank(grid, usable, readings)
   unwrapped = unwrap(grid, islands.find(grid, usable), wrapped, levels)
   level(grid, mark_tears(grid, usable, unwrapped), wrapped, unwrapped, settings.nm_per_cycle)
+}
+
+// Masked and low-contrast pixels guide nothing: two captures that differ only at such pixels give
+// the very same map.
+pub proof fn unusable_pixels_guide_nothing(
+  a: Capture,
+  b: Capture,
+  settings: Settings,
+  fitter: Fitter,
+) {
+  require a.width == b.width, a.height == b.height, a.mask == b.mask
+  require a.grid() is not none, b.grid() is not none, settings.are_in_range()
+  require identical(Fitter.new(settings.shifts_degrees), some(fitter))
+  require every pixel in 0..a.mask.size {
+    a.samples(pixel) == b.samples(pixel)
+      or a.mask[pixel] == 0
+      or not (has_contrast(fitter.fit(a.samples(pixel)), settings)
+        or has_contrast(fitter.fit(b.samples(pixel)), settings))
+  }
+
+  claim if measure(a, settings) returns from_a {
+    if measure(b, settings) returns from_b { identical(from_a, from_b) }
+  }
+
+  prove if a.readings(fitter, settings) returns of_a {
+    if b.readings(fitter, settings) returns of_b { identical(of_a, of_b) }
+  }
 }
 
 // Labels the islands, removes the tilt, and turns phases into heights.
