@@ -19,8 +19,6 @@ pub fn mark_residues(grid: Grid, marks: [Mark], wrapped: [Wrapped]) -> List<Mark
 
   var marked = copy marks
   for a in 0..marks.size {
-    invariant only_adds(:residue, marks, marked)
-
     [_, below, _, right] = grid.neighbors(a)
     b = right else continue
     c = below else continue

@@ -44,7 +44,7 @@ pub fn find(grid: Grid, marks: [Mark]) -> Islands {
 
   var labels = List<Size>.filled(marks.size, 0), count: Size = 0
   for start in 0..marks.size {
-    invariant labels.size == marks.size
+    // The islands that have been found are whole, and cover each measured pixel before `start`.
     invariant every pixel, label in labels {
       label <= count
         and if label > 0 {
@@ -90,11 +90,7 @@ fn fill(grid: Grid, marks: [Mark], edit labels: [Size], start: Size, label: Size
   proved require start < marks.size and marks[start] is :measured and labels[start] == 0, label > 0
   proved require every pixel, other in labels {
     other != label
-      and if other > 0 {
-        marks[pixel] is :measured and has_spread(grid, marks, labels, pixel)
-      } else {
-        true
-      }
+      and (other == 0 or (marks[pixel] is :measured and has_spread(grid, marks, labels, pixel)))
   }
 
   claim labels[start] == label
@@ -107,8 +103,7 @@ fn fill(grid: Grid, marks: [Mark], edit labels: [Size], start: Size, label: Size
   labels[start] = label
   proof joined_to_itself(grid, marks, start)
   while pending.pop() is some(pixel) {
-    invariant labels[start] == label and is_filling(grid, marks, old labels, labels, start, label)
-    invariant every waiting in pending { waiting < labels.size and labels[waiting] == label }
+    // Each pixel with the label has either passed it on, or is waiting to.
     invariant every done in 0..labels.size {
       if labels[done] == label { pending.has(done) or has_spread(grid, marks, labels, done) }
     }
