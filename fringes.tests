@@ -198,3 +198,59 @@ test "what was seen at masked and washed-out pixels changes nothing" (seed: u32,
   // The maps are compared as text, since NaN doesn't equal itself.
   expect "{bench.measure()}" == "{before}"
 }
+
+test "a seam is left where the fringes are weakest" {
+  // Each of these is a band from the spiral's center to one side of the picture.
+  (left, right, top, bottom) = each((0, 9, 8, 11), (10, 19, 8, 11), (8, 11, 0, 9), (8, 11, 10, 19))
+  var bench = Bench(20, 20, spiral)
+  for y in top..=bottom {
+    for x in left..=right { bench.expose(x, y, spiral(F64(x), F64(y)), amplitude: 20.0) }
+  }
+
+  map = bench.measure(Settings { min_contrast: 0.0 })
+  expect map.pixels.any(pixel => pixel.mark is :torn)
+  for at, pixel in map.pixels {
+    if pixel.mark is :torn {
+      expect left - 1 <= at % 20 <= right + 1 and top - 1 <= at / 20 <= bottom + 1
+    }
+  }
+}
+
+test "a glint in one frame marks just its own pixel" {
+  // A glint that fills in a dark fringe leaves no contrast, and that's the reason which is given.
+  (amplitude, mark) = each((5000.0, Mark.frames_disagree), (30_000.0, Mark.low_contrast))
+  var bench = Bench(3, 3, (_, _) => 0.5)
+  bench.expose(1, 1, 0.5, amplitude)
+  bench.frames[0][4] = 65_535
+  for at, pixel in bench.measure().pixels {
+    expect pixel.mark == if at == 4 { mark } else { :measured }
+  }
+}
+
+test "any smooth mirror under any mask has its true shape, with nothing doubted" (seed: u32) {
+  var rng = random.new(seed)
+  (width, height, covered) = (rng.between(1, 16), rng.between(1, 16), 0.5 * rng.float())
+  [a, b, c, d, e] = List.filled_by(5, _ => 2.0 * rng.float() - 1.0) else panic("there are five")
+
+  // No step is over 0.35 of a cycle.
+  truth = List.filled_by(width * height, at => {
+    (x, y) = (F64(at % width), F64(at / width))
+    0.2 * (a * x + b * y) + 0.003 * (c * x * x + d * x * y + e * y * y)
+  })
+
+  var bench = Bench(width, height, (_, _) => 0.0)
+  for at, cycles in truth { bench.expose(at % width, at / width, cycles) }
+  bench.cover((_, _) => rng.chance(covered))
+
+  map = bench.measure()
+  for at, pixel in map.pixels {
+    expect pixel.mark == if bench.mask[at] == 0 { :masked } else { :measured }
+    if pixel.mark is :masked { continue }
+
+    first = map.pixels.find_where(other => other.island == pixel.island) else panic("it's in one")
+    rise = map.difference_nm(at, first) else panic("they share an island")
+    removed = map.tilt_x_nm * F64(at % width - first % width)
+      + map.tilt_y_nm * F64(at / width - first / width)
+    expect (rise + removed).is_near(316.4 * (truth[at] - truth[first]), 0.02)
+  }
+}
