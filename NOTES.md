@@ -13,3 +13,13 @@
 5. **No hidden contradiction.** Measured neighbors are less than half a cycle apart, so every route between two pixels gives the same height difference. A pixel where that can't be done is marked, and has no height.
 6. **Clearest first.** Unwrapping starts at each island's most reliable pixel, and always goes on to the most reliable one that it can reach.
 7. **A good mirror comes back whole.** Clean fringes give the mirror's true shape, less its tilt, with nothing marked as doubtful.
+
+## Other rules
+- Pixels that touch only at a corner aren't neighbors.
+- Reliability falls with faint fringes and with bends in the phase, and beside an unusable pixel or the picture's edge. It has 256 levels, and of two pixels on one level, the one that was reached first goes first.
+- A pixel with several faults gets the first mark in README.md's table.
+- Every pixel of a contradiction is marked: all four of a residue, and both sides of a steep step or a tear.
+- Islands are labeled after the tears are marked, so a tear that cuts one in two gives two labels.
+- If no island is more than one pixel wide, the tilt across is 0, and likewise down.
+- Shifts are refused if they're so alike that they'd magnify noise about a hundred times.
+- The CSV rounds heights to three decimal places.
