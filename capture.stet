@@ -15,6 +15,9 @@ pub data Capture {
 }
 
 pub fn Capture.samples(self, pixel: Size) -> [u16; 4] {
+  // The claims of `measure` call this, and so can't show that it reads the right pixel.
+  claim every k in 0..4 { result[k] == @frames[k][pixel] }
+
   [@frames[0][pixel], @frames[1][pixel], @frames[2][pixel], @frames[3][pixel]]
 }
 
