@@ -1,6 +1,5 @@
 // Finds one pixel's phase from its brightness in the four frames.
 
-import arrays
 import ./phase { Wrapped }
 import ./settings { Settings }
 
@@ -56,9 +55,13 @@ const min_spread = 1e-4
 pub fn Fitter.new(shifts_degrees: [F64; 4]) -> Fitter? {
   if not shifts_degrees.all(shift => shift.is_finite()) { return none }
 
-  [a, b, c, d] = arrays.map(shifts_degrees, shift => shift.floor_mod(360.0).to_radians())
-  x = Column([a.cos(), b.cos(), c.cos(), d.cos()])
-  y = Column([-a.sin(), -b.sin(), -c.sin(), -d.sin()])
+  var cosines = [0.0; 4], negated_sines = [0.0; 4]
+  for k, shift in shifts_degrees {
+    angle = shift.floor_mod(360.0).to_radians()
+    (cosines[k], negated_sines[k]) = (angle.cos(), -angle.sin())
+  }
+
+  (x, y) = (Column(cosines), Column(negated_sines))
   fitter = Fitter { x, y, xx: x.dot(x), xy: x.dot(y), yy: y.dot(y) }
   if fitter.determinant() > min_spread * (fitter.xx + fitter.yy) { fitter } else { none }
 }

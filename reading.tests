@@ -22,10 +22,12 @@ test "any phase is read back, whatever the shifts are" (truth: u16) {
     [0.0, 120.0, 240.0, 360.0],
     [0.0, 45.0, 90.0, 135.0],
   )
-  samples = arrays.map(shifts_degrees, shift => {
+
+  var samples = [u16(0); 4]
+  for k, shift in shifts_degrees {
     angle = F64(truth) / 65_536.0 * tau + shift.to_radians()
-    u16((32_000.0 + 30_000.0 * angle.cos()).round().to_int_clamped(0, 65_535))
-  })
+    samples[k] = u16((32_000.0 + 30_000.0 * angle.cos()).round().to_int_clamped(0, 65_535))
+  }
 
   reading = read_with(samples, Settings { shifts_degrees })
   expect reading.mark == :measured
@@ -34,7 +36,7 @@ test "any phase is read back, whatever the shifts are" (truth: u16) {
 }
 
 test "quarter-cycle shifts give the textbook's formulas" (samples: [u16; 4]) {
-  [a, b, c, d] = arrays.map(samples, sample => F64(sample))
+  (a, b, c, d) = (F64(samples[0]), F64(samples[1]), F64(samples[2]), F64(samples[3]))
   fitter = Fitter.new([0.0, 90.0, 180.0, 270.0]) else panic("the shifts are usable")
   cosine = fitter.fit(samples)
   expect cosine.background.is_near((a + b + c + d) / 4.0, 1e-9)
