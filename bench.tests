@@ -32,6 +32,16 @@ pub fn Bench.expose(edit self, x: Int, y: Int, cycles: F64, amplitude: F64 = 30_
   }
 }
 
+// A picture of one row, from each pixel's four brightnesses.
+pub fn Bench.of_samples(row: [[u16; 4]]) -> Bench {
+  var bench = Bench(row.size, 1, (_, _) => 0.0)
+  for pixel, samples in row {
+    for k in 0..4 { bench.frames[k][pixel] = samples[k] }
+  }
+
+  bench
+}
+
 pub fn Bench.cover(edit self, is_covered: fn(Int, Int) -> Bool) {
   for pixel in 0..@mask.size {
     if is_covered(pixel % @width, pixel / @width) { @mask[pixel] = 0 }

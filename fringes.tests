@@ -42,6 +42,60 @@ test "bad settings are refused" {
   expect bench.measure(Settings { max_step: 0.51 }) fails :bad_setting
 }
 
+test "each setting is refused just outside its range, and accepted at its ends" {
+  bench = Bench(1, 1, (_, _) => 0.0)
+  expect bench.measure(Settings { nm_per_cycle: 0.0 }) fails :bad_setting
+  expect bench.measure(Settings { min_contrast: -1e-300 }) fails :bad_setting
+  expect bench.measure(Settings { min_contrast: (1.0).nextafter(2.0) }) fails :bad_setting
+  expect bench.measure(Settings { max_misfit: 0.0 }) fails :bad_setting
+  expect bench.measure(Settings { max_step: 0.0 }) fails :bad_setting
+  expect bench.measure(Settings { max_step: (0.5).nextafter(1.0) }) fails :bad_setting
+
+  size = each(1e-300, 1e300)
+  settings = Settings {
+    nm_per_cycle: size,
+    min_contrast: each(0.0, 1.0),
+    min_amplitude: size,
+    max_misfit: size,
+    max_step: each(1e-300, 0.5),
+  }
+
+  expect bench.measure(settings) succeeds
+}
+
+fn marks_of(row: [[u16; 4]], settings: Settings) -> List<Mark> {
+  Bench.of_samples(row).measure(settings).pixels.map(pixel => pixel.mark)
+}
+
+// In each of these, the first setting is stricter than the default and the second is looser.
+test "the caller's min_amplitude decides what's too faint" {
+  expect marks_of([[48, 40, 32, 40]], Settings { min_amplitude: 9.0 }) == [:low_contrast]
+  expect marks_of([[13, 10, 7, 10]], Settings { min_amplitude: 2.0 }) == [:measured]
+}
+
+test "the caller's min_contrast decides what's washed out" {
+  expect marks_of([[1300, 1000, 700, 1000]], Settings { min_contrast: 0.4 }) == [:low_contrast]
+  expect marks_of([[1050, 1000, 950, 1000]], Settings { min_contrast: 0.04 }) == [:measured]
+}
+
+test "the caller's max_misfit decides which frames disagree" {
+  expect marks_of([[300, 220, 100, 220]], Settings { max_misfit: 0.05 }) == [:frames_disagree]
+  expect marks_of([[300, 280, 100, 280]], Settings { max_misfit: 0.45 }) == [:measured]
+}
+
+test "the caller's max_step decides what's too steep" {
+  (slope, max_step, mark) = each((0.3, 0.2, Mark.too_steep), (0.45, 0.48, Mark.measured))
+  map = Bench(2, 1, (x, _) => slope * x).measure(Settings { max_step })
+  expect map.pixels.all(pixel => pixel.mark == mark)
+}
+
+test "negating the shifts turns a hill into a valley" {
+  hill = Bench(3, 1, (x, _) => if x == 1.0 { 0.25 } else { 0.0 })
+  negated = Settings { shifts_degrees: [0.0, -90.0, -180.0, -270.0] }
+  expect hill.measure().difference_nm(1, 0) is some(up) and up.is_near(79.1, 1e-9)
+  expect hill.measure(negated).difference_nm(1, 0) is some(down) and down.is_near(-79.1, 1e-9)
+}
+
 test "the mask and low contrast both cut a mirror into islands" {
   var bench = Bench(5, 2, (_, _) => 0.0)
   bench.cover((x, _) => x == 1)
