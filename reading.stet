@@ -57,13 +57,21 @@ pub fn Fitter.new(shifts_degrees: [F64; 4]) -> Fitter? {
 
   var cosines = [0.0; 4], negated_sines = [0.0; 4]
   for k, shift in shifts_degrees {
-    angle = shift.floor_mod(360.0).to_radians()
-    (cosines[k], negated_sines[k]) = (angle.cos(), -angle.sin())
+    (cosine, sine) = cosine_and_sine(shift)
+    (cosines[k], negated_sines[k]) = (cosine, -sine)
   }
 
   (x, y) = (Column(cosines), Column(negated_sines))
   fitter = Fitter { x, y, xx: x.dot(x), xy: x.dot(y), yy: y.dot(y) }
   if fitter.determinant() > min_spread * (fitter.xx + fitter.yy) { fitter } else { none }
+}
+
+// These are exact at each quarter of a cycle. Radians would leave 6e-17 in place of 0, and then a
+// pixel that's exactly at a limit would pass at some phases and not at others.
+fn cosine_and_sine(degrees: F64) -> (F64, F64) {
+  angle = degrees.floor_mod(360.0).to_radians()
+  if degrees.floor_mod(90.0) == 0.0 { return (angle.cos().round(), angle.sin().round()) }
+  (angle.cos(), angle.sin())
 }
 
 fn Fitter.determinant(self) -> F64 { @xx * @yy - @xy * @xy }

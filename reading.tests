@@ -61,6 +61,40 @@ test mark_of {
   [300, 251, 100, 251]             => :frames_disagree
 }
 
+// Fringes of 5 * scale counts, at a phase that whole brightnesses show exactly, which miss their
+// cosine by `misfit` counts.
+fn exact_samples(background: Int, scale: Int, misfit: Int = 0) -> [u16; 4] {
+  (x, y) = each((5, 0), (3, 4), (0, 5), (-3, 4), (-5, 0), (-4, -3), (0, -5), (4, -3))
+  (even, odd) = (background + misfit, background - misfit)
+  [u16(even + scale * x), u16(odd - scale * y), u16(even - scale * x), u16(odd + scale * y)]
+}
+
+test "an amplitude of exactly min_amplitude is enough" {
+  samples = exact_samples(each(5, 17, 50), 1)
+  expect read_with(samples, Settings { min_amplitude: 5.0 }).mark == :measured
+  expect read_with(samples, Settings { min_amplitude: (5.0).nextafter(6.0) }).mark == :low_contrast
+}
+
+test "a contrast of exactly min_contrast is enough" {
+  samples = exact_samples(160, 8)
+  expect read_with(samples, Settings { min_contrast: 0.25 }).mark == :measured
+  expect read_with(samples, Settings { min_contrast: (0.25).nextafter(1.0) }).mark == :low_contrast
+}
+
+test "a misfit of exactly max_misfit is allowed, at any phase" {
+  samples = exact_samples(240, 32, misfit: each(-40, 40))
+  shifts_degrees = each([0.0, 90.0, 180.0, 270.0], [360.0, -90.0, 540.0, -270.0])
+  expect read_with(samples, Settings { shifts_degrees, max_misfit: 0.25 }).mark == :measured
+
+  stricter = Settings { shifts_degrees, max_misfit: (0.25).nextafter(0.0) }
+  expect read_with(samples, stricter).mark == :frames_disagree
+}
+
+test "shifts are refused once they'd magnify noise about a hundred times" {
+  expect Fitter.new([0.0, 7.0, 14.0, 21.0]) is not none
+  expect Fitter.new([0.0, 5.0, 10.0, 15.0]) is none
+}
+
 test "shifts that can't give a phase are refused" {
   shifts = each(
     [0.0, 0.0, 0.0, 0.0],
