@@ -48,7 +48,11 @@ pub fn Bench.cover(edit self, is_covered: fn(Int, Int) -> Bool) {
   }
 }
 
-pub fn Bench.measure(self, settings: Settings = Settings {}) -> HeightMap {
+pub fn Bench.capture(self) -> Capture {
   frames = [@frames[0][..], @frames[1][..], @frames[2][..], @frames[3][..]]
-  fringes.measure(Capture { width: @width, height: @height, frames, mask: @mask }, settings)
+  Capture { width: @width, height: @height, frames, mask: @mask }
+}
+
+pub fn Bench.measure(self, settings: Settings = Settings {}) -> HeightMap {
+  fringes.measure(@capture(), settings)
 }
