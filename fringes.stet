@@ -7,7 +7,7 @@ import ./height_map { HeightMap, Pixel }
 import ./islands
 import ./phase { Wrapped, cycle }
 import ./picture
-import ./reading { Fitter, Mark, has_contrast }
+import ./reading { Fitter, Mark, has_contrast, mark_for }
 import ./reliability
 import ./settings { Settings }
 import ./tilt
@@ -46,6 +46,17 @@ export fn measure(capture: Capture, settings: Settings) -> HeightMap fails Probl
   // The mask is obeyed.
   claim if succeeds {
     every at, pixel in result.pixels { (pixel.mark is :masked) == (capture.mask[at] == 0) }
+  }
+
+  // A pixel is marked for its own frames exactly when the caller's limits say so.
+  claim if succeeds and Fitter.new(settings.shifts_degrees) is some(fitter) {
+    every at, pixel in result.pixels {
+      if capture.mask[at] != 0 {
+        earned = mark_for(fitter.fit(capture.samples(at)), settings)
+        (pixel.mark is :low_contrast) == (earned is :low_contrast)
+          and (pixel.mark is :frames_disagree) == (earned is :frames_disagree)
+      }
+    }
   }
 
   // A measured pixel has the phase that its own frames gave, plus whole cycles.

@@ -98,7 +98,21 @@ pub fn has_contrast(cosine: Cosine, settings: Settings) -> Bool {
   amplitude >= settings.min_amplitude and amplitude >= settings.min_contrast * cosine.background
 }
 
+// The mark that a pixel's own frames earn it. One that's exactly at a limit passes.
+pub spec fn mark_for(cosine: Cosine, settings: Settings) -> Mark {
+  b = (cosine.x * cosine.x + cosine.y * cosine.y).sqrt()
+  if not (b >= settings.min_amplitude and b >= settings.min_contrast * cosine.background) {
+    :low_contrast
+  } else if cosine.misfit > settings.max_misfit * b {
+    :frames_disagree
+  } else {
+    :measured
+  }
+}
+
 pub fn Reading.new(samples: [u16; 4], fitter: Fitter, settings: Settings) -> Reading {
+  claim result.mark == mark_for(fitter.fit(samples), settings)
+
   cosine = fitter.fit(samples)
   if not has_contrast(cosine, settings) { return Reading { mark: :low_contrast } }
 

@@ -25,6 +25,14 @@ export fn default_settings() -> Settings { Settings {} }
 
 // Whether each number is in its range. The shifts are judged by the fit that uses them.
 pub fn Settings.are_in_range(self) -> Bool {
+  // The claims of `measure` call this, so the ranges that the header gives are stated here.
+  claim result
+    == (0.0 < @nm_per_cycle < F64.infinity()
+      and 0.0 <= @min_contrast <= 1.0
+      and 0.0 < @min_amplitude < F64.infinity()
+      and 0.0 < @max_misfit < F64.infinity()
+      and 0.0 < @max_step <= 0.5)
+
   is_positive(@nm_per_cycle)
     and 0.0 <= @min_contrast <= 1.0
     and is_positive(@min_amplitude)
