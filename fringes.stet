@@ -1,13 +1,13 @@
 // Turns four phase-shifted photographs of a mirror's fringes into its height map.
 
 import ./capture { Capture }
-import ./contradictions { mark_residues, mark_steep, mark_tears }
+import ./contradictions { mark_tears, screen, screened_mark }
 import ./grid { Grid }
 import ./height_map { HeightMap, Pixel }
 import ./islands
 import ./phase { Wrapped, cycle }
 import ./picture
-import ./reading { Fitter, Mark, has_contrast, mark_for }
+import ./reading { Fitter, Mark, Reading, has_contrast, mark_for }
 import ./reliability
 import ./settings { Settings }
 import ./tilt
@@ -59,6 +59,16 @@ export fn measure(capture: Capture, settings: Settings) -> HeightMap fails Probl
     }
   }
 
+  // The same goes for residues and steep steps. Every pixel that's left is measured, or else torn.
+  claim if succeeds and Fitter.new(settings.shifts_degrees) is some(fitter) {
+    if capture.readings(fitter, settings) returns readings {
+      every at, pixel in result.pixels {
+        screened_mark(result.grid(), readings, settings.max_step, at)
+          == if pixel.mark is :torn { :measured } else { pixel.mark }
+      }
+    }
+  }
+
   // A measured pixel has the phase that its own frames gave, plus whole cycles.
   claim if succeeds and Fitter.new(settings.shifts_degrees) is some(fitter) {
     every at, pixel in result.pixels {
@@ -84,14 +94,11 @@ export fn measure(capture: Capture, settings: Settings) -> HeightMap fails Probl
   fitter = Fitter.new(settings.shifts_degrees) else fail :bad_shifts
   if not settings.are_in_range() { fail :bad_setting }
 
-  readings = capture.readings(fitter, settings)
-  wrapped = readings.map(reading => reading.phase)
-  without_residues = mark_residues(grid, readings.map(reading => reading.mark), wrapped)
-  usable = mark_steep(grid, without_residues, wrapped, settings.max_step)
-
-  levels = reliability.rank(grid, usable, readings)
-  unwrapped = unwrap(grid, islands.find(grid, usable), wrapped, levels)
-  level(grid, mark_tears(grid, usable, unwrapped), wrapped, unwrapped, settings.nm_per_cycle)
+  screened = screen(grid, capture.readings(fitter, settings), settings.max_step)
+  marks = screened.map(reading => reading.mark)
+  wrapped = screened.map(reading => reading.phase)
+  unwrapped = unwrap(grid, islands.find(grid, marks), wrapped, reliability.rank(grid, screened))
+  level(grid, mark_tears(grid, marks, unwrapped), wrapped, unwrapped, settings.nm_per_cycle)
 }
 
 // Masked and low-contrast pixels guide nothing: two captures that differ only at such pixels give

@@ -2,7 +2,7 @@
 
 import ./grid { Grid }
 import ./phase { cycle }
-import ./reading { Mark, Reading }
+import ./reading { Reading }
 
 // Higher is more reliable.
 pub type Level = u8
@@ -16,23 +16,23 @@ const levels_per_doubling = 12.0
 
 // A pixel is reliable if its fringes are strong, and its phase runs smoothly through it both ways.
 // The pixels that aren't measured get level 0.
-pub fn rank(grid: Grid, marks: [Mark], readings: [Reading]) -> List<Level> {
-  require marks.size == grid.size(), readings.size == marks.size
+pub fn rank(grid: Grid, readings: [Reading]) -> List<Level> {
+  require readings.size == grid.size()
 
-  List.filled_by(marks.size, pixel => {
-    if marks[pixel] is not :measured { return 0 }
+  List.filled_by(readings.size, pixel => {
+    if readings[pixel].mark is not :measured { return 0 }
 
     [above, below, left, right] = grid.neighbors(pixel)
-    bends = bend(marks, readings, left, pixel, right) + bend(marks, readings, above, pixel, below)
+    bends = bend(readings, left, pixel, right) + bend(readings, above, pixel, below)
     level_of(F64(bends) + F64(cycle) / F64(readings[pixel].amplitude))
   })
 }
 
 // Returns the size of the phase's second difference across three pixels in a line.
-fn bend(marks: [Mark], readings: [Reading], before: Size?, pixel: Size, after: Size?) -> Int {
+fn bend(readings: [Reading], before: Size?, pixel: Size, after: Size?) -> Int {
   a = before else return unseen_bend
   b = after else return unseen_bend
-  if marks[a] is not :measured or marks[b] is not :measured { return unseen_bend }
+  if readings[a].mark is not :measured or readings[b].mark is not :measured { return unseen_bend }
 
   here = readings[pixel].phase
   (phase.step(readings[a].phase, here) - phase.step(here, readings[b].phase)).abs()

@@ -6,7 +6,7 @@ fn middle_level(change: fn(edit List<Reading>)) -> Level {
   })
 
   change(edit readings)
-  rank(Grid { width: 3, height: 3 }, readings.map(reading => reading.mark), readings)[4]
+  rank(Grid { width: 3, height: 3 }, readings)[4]
 }
 
 fn plain_level() -> Level {
