@@ -90,6 +90,9 @@ export fn measure(capture: Capture, settings: Settings) -> HeightMap fails Probl
   // Two pixels have the same label exactly when measured pixels join them.
   claim if succeeds { result.has_true_islands() }
 
+  // The labels run from 1 to `island_count` with no gap, in the order of their first pixels.
+  claim if succeeds { result.has_ordered_labels() }
+
   grid = capture.grid() else fail :wrong_size
   fitter = Fitter.new(settings.shifts_degrees) else fail :bad_shifts
   if not settings.are_in_range() { fail :bad_setting }
@@ -173,7 +176,7 @@ fn level(
 ) -> HeightMap {
   require marks.size == grid.size(), wrapped.size == marks.size, unwrapped.size == marks.size
   claim result.width == grid.width and result.height == grid.height
-  claim result.marks() == marks and result.has_true_islands()
+  claim result.marks() == marks and result.has_true_islands() and result.has_ordered_labels()
   claim every at, pixel in result.pixels {
     pixel.mark == marks[at]
       and if pixel.mark is :measured {
@@ -201,11 +204,20 @@ fn level(
     }
   })
 
+  // Each island's first pixel is the one that shows that its label is used.
+  prove every label in 1..=found.count() { pixels[found.firsts[label - 1]].island == label }
+  prove every at, pixel in pixels {
+    if pixel.island > 1 {
+      before = found.firsts[pixel.island - 2]
+      before < at and pixels[before].island == pixel.island - 1
+    }
+  }
+
   HeightMap {
     width: grid.width,
     height: grid.height,
     pixels,
-    island_count: found.count,
+    island_count: found.count(),
     tilt_x_nm: planes.slope_x * nm_per_unit,
     tilt_y_nm: planes.slope_y * nm_per_unit,
   }

@@ -56,6 +56,18 @@ pub spec fn HeightMap.has_true_islands(self) -> Bool {
   }
 }
 
+// Whether the labels run from 1 to `island_count` with no gap, in the order of their first pixels.
+pub spec fn HeightMap.has_ordered_labels(self) -> Bool {
+  (every label in 1..=@island_count {
+    any pixel in @pixels { pixel.island == label }
+  })
+    and every at, pixel in @pixels {
+      if pixel.island > 1 {
+        any before in 0..at { @pixels[before].island == pixel.island - 1 }
+      }
+    }
+}
+
 // Returns how far one pixel is above another, in nanometers. Pixel (x, y) is number y * width + x.
 // There's no answer unless both are in the map, and measured, and on the same island.
 export fn HeightMap.difference_nm(self, pixel: Int, reference: Int) -> F64? {

@@ -6,11 +6,23 @@ import ./grid { Grid }
 import ./reading { Mark }
 
 // Islands are numbered from 1, in the order of their first pixels.
-pub data Islands {
+pub type Islands {
   // Each pixel's island, or 0 if it isn't measured.
-  labels: List<Size>,
-  count: Size,
+  pub readonly labels: List<Size>,
+  // Each island's first pixel.
+  pub readonly firsts: List<Size>,
 }
+  claim are_numbered(@labels, @firsts)
+
+pub spec fn are_numbered(labels: [Size], firsts: [Size]) -> Bool {
+  (every pixel, label in labels {
+    label <= firsts.size and (label == 0 or firsts[label - 1] <= pixel)
+  })
+    and (every i, first in firsts { first < labels.size and labels[first] == i + 1 })
+    and every i in 1..firsts.size { firsts[i - 1] < firsts[i] }
+}
+
+pub fn Islands.count(self) -> Size { @firsts.size }
 
 // Whether the path is made of measured pixels, each of which is a neighbor of the one before.
 pub spec fn is_path(grid: Grid, marks: [Mark], path: [Int], from: Int, to: Int) -> Bool {
@@ -32,27 +44,25 @@ pub spec fn are_joined(grid: Grid, marks: [Mark], a: Int, b: Int) -> Bool {
 pub fn find(grid: Grid, marks: [Mark]) -> Islands {
   require marks.size == grid.size()
   claim result.labels.size == marks.size
-  claim every pixel, label in result.labels {
-    label <= result.count and (label > 0) == (marks[pixel] is :measured)
-  }
-
+  claim every pixel, label in result.labels { (label > 0) == (marks[pixel] is :measured) }
   claim every a, label in result.labels {
     every b, other in result.labels {
       if label > 0 { (label == other) == are_joined(grid, marks, a, b) }
     }
   }
 
-  var labels = List<Size>.filled(marks.size, 0), count: Size = 0
+  var labels = List<Size>.filled(marks.size, 0), firsts = List<Size>()
   for start in 0..marks.size {
     // The islands that have been found are whole, and cover each measured pixel before `start`.
     invariant every pixel, label in labels {
-      label <= count
-        and if label > 0 {
-          marks[pixel] is :measured and has_spread(grid, marks, labels, pixel)
-        } else {
-          pixel >= start or marks[pixel] is not :measured
-        }
+      if label > 0 {
+        marks[pixel] is :measured and has_spread(grid, marks, labels, pixel)
+      } else {
+        pixel >= start or marks[pixel] is not :measured
+      }
     }
+
+    invariant are_numbered(labels, firsts) and every first in firsts { first < start }
 
     invariant every a, label in labels {
       every b, other in labels {
@@ -61,7 +71,8 @@ pub fn find(grid: Grid, marks: [Mark]) -> Islands {
     }
 
     if marks[start] is :measured and labels[start] == 0 {
-      count += 1
+      firsts.push(start)
+      count = firsts.size
       fill(grid, marks, edit labels, start, count)
       prove every a in 0..labels.size {
         every b in 0..labels.size {
@@ -81,7 +92,7 @@ pub fn find(grid: Grid, marks: [Mark]) -> Islands {
     joined_share_a_label(grid, marks, labels, a, b)
   }
 
-  Islands { labels, count }
+  Islands { labels, firsts }
 }
 
 // Gives the label to every measured pixel that's joined to `start`.

@@ -33,7 +33,7 @@ test "labels match a slow search for paths" (is_open: [Bool; 20]) {
   }
 
   firsts = List.filled_by(20, a => a).filter(a => is_open[a] and lowest[a] == a)
-  expect found.count == firsts.size
+  expect found.firsts == firsts
   for a in 0..20 {
     expect found.labels[a] == (firsts.find(lowest[a]) else -1) + 1
   }

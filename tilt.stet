@@ -18,7 +18,7 @@ fn Point.minus(self, other: Point) -> Point {
 }
 
 fn centers_of(grid: Grid, found: Islands, heights: [Int]) -> List<Point> {
-  var sums = List.filled(found.count, Point {}), sizes = List.filled(found.count, 0.0)
+  var sums = List.filled(found.count(), Point {}), sizes = List.filled(found.count(), 0.0)
   for pixel, label in found.labels {
     if label == 0 { continue }
     point = Point(grid, pixel, heights[pixel])
@@ -27,7 +27,7 @@ fn centers_of(grid: Grid, found: Islands, heights: [Int]) -> List<Point> {
     sizes[label - 1] += 1.0
   }
 
-  List.filled_by(found.count, i => {
+  List.filled_by(found.count(), i => {
     Point { x: sums[i].x / sizes[i], y: sums[i].y / sizes[i], z: sums[i].z / sizes[i] }
   })
 }

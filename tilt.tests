@@ -2,7 +2,7 @@ import ./reading { Mark }
 
 const small_grid = Grid { width: 5, height: 4 }
 
-fn islands_of(is_open: [Bool; 20]) -> Islands {
+fn islands_of(is_open: [Bool]) -> Islands {
   islands.find(small_grid, is_open.map(open => if open { Mark.measured } else { :masked }))
 }
 
@@ -18,18 +18,18 @@ fn leveled(found: Islands, heights: [Int]) -> List<F64> {
   })
 }
 
-fn slopes_of(labels: List<Size>) -> (F64, F64) {
+fn slopes_of(is_open: fn(Int) -> Bool) -> (F64, F64) {
   heights = List.filled_by(20, pixel => 7 * (pixel % 5) - 3 * (pixel / 5))
-  planes = fit(small_grid, Islands { labels, count: labels.max() else 0 }, heights)
+  planes = fit(small_grid, islands_of(List.filled_by(20, pixel => is_open(pixel))), heights)
   (planes.slope_x, planes.slope_y)
 }
 
 test "only the slopes that some island shows are found" {
-  expect slopes_of(List.filled(20, 1)) == (7.0, -3.0)
-  expect slopes_of(List.filled_by(20, pixel => Int(pixel < 5))) == (7.0, 0.0)
-  expect slopes_of(List.filled_by(20, pixel => Int(pixel % 5 == 3))) == (0.0, -3.0)
-  expect slopes_of(List.filled_by(20, pixel => Int(pixel == 8))) == (0.0, 0.0)
-  expect slopes_of(List.filled(20, 0)) == (0.0, 0.0)
+  expect slopes_of(_ => true) == (7.0, -3.0)
+  expect slopes_of(pixel => pixel < 5) == (7.0, 0.0)
+  expect slopes_of(pixel => pixel % 5 == 3) == (0.0, -3.0)
+  expect slopes_of(pixel => pixel == 8) == (0.0, 0.0)
+  expect slopes_of(_ => false) == (0.0, 0.0)
 }
 
 test "what's left has no mean in any island, and no overall slope" (
@@ -37,7 +37,7 @@ test "what's left has no mean in any island, and no overall slope" (
   heights: [i16; 20],
 ) {
   found = islands_of(is_open)
-  var totals = List.filled(found.count + 1, 0.0), across = 0.0, down = 0.0
+  var totals = List.filled(found.count() + 1, 0.0), across = 0.0, down = 0.0
   for pixel, height in leveled(found, heights.map(height => Int(height))) {
     totals[found.labels[pixel]] += height
     across += height * F64(pixel % 5)

@@ -49,14 +49,32 @@ pub fn unwrap(grid: Grid, found: Islands, wrapped: [Wrapped], levels: [Level]) -
 
 // Returns each island's most reliable pixel, or the first of several.
 fn starting_pixels(found: Islands, levels: [Level]) -> List<Size> {
-  var starts = List<Size>()
+  require levels.size == found.labels.size
+  claim result.size == found.count()
+  claim every i, start in result { start < levels.size and found.labels[start] == i + 1 }
+  claim every pixel, label in found.labels {
+    if label > 0 { is_preferred(levels, result[label - 1], pixel) }
+  }
+
+  var starts = copy found.firsts
   for pixel, label in found.labels {
-    if label > starts.size {
-      starts.push(pixel)  // Islands are numbered in the order of their first pixels.
-    } else if label > 0 and levels[pixel] > levels[starts[label - 1]] {
-      starts[label - 1] = pixel
+    invariant starts.size == found.count()
+    invariant every i, start in starts {
+      start < levels.size
+        and found.labels[start] == i + 1
+        and (start < pixel or start == found.firsts[i])
     }
+
+    invariant every seen in 0..pixel {
+      if found.labels[seen] > 0 { is_preferred(levels, starts[found.labels[seen] - 1], seen) }
+    }
+
+    if label > 0 and levels[pixel] > levels[starts[label - 1]] { starts[label - 1] = pixel }
   }
 
   starts
+}
+
+spec fn is_preferred(levels: [Level], a: Int, b: Int) -> Bool {
+  levels[a] > levels[b] or (levels[a] == levels[b] and a <= b)
 }
