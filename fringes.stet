@@ -3,12 +3,13 @@
 import ./capture { Capture }
 import ./contradictions { mark_tears, screen, screened_mark }
 import ./grid { Grid }
-import ./height_map { HeightMap, Pixel }
+import ./height_map { HeightMap, Phases, Pixel }
 import ./islands
 import ./phase { Wrapped, cycle }
 import ./picture
 import ./reading { Fitter, Mark, Reading, has_contrast, mark_for }
 import ./reliability
+import ./route { ground_of }
 import ./settings { Settings }
 import ./tilt
 import ./unwrap { unwrap }
@@ -69,6 +70,19 @@ export fn measure(capture: Capture, settings: Settings) -> HeightMap fails Probl
     }
   }
 
+  // Those pixels are unwrapped clearest first, and are torn exactly where that leaves a jump.
+  claim if succeeds and Fitter.new(settings.shifts_degrees) is some(fitter) {
+    if screen(
+      result.grid(),
+      capture.readings(fitter, settings),
+      settings.max_step,
+    ) returns screened {
+      if reliability.rank(result.grid(), screened) returns levels {
+        result.is_unwrapped_from(ground_of(result.grid(), screened, levels))
+      }
+    }
+  }
+
   // A measured pixel has the phase that its own frames gave, plus whole cycles.
   claim if succeeds and Fitter.new(settings.shifts_degrees) is some(fitter) {
     every at, pixel in result.pixels {
@@ -100,8 +114,11 @@ export fn measure(capture: Capture, settings: Settings) -> HeightMap fails Probl
   screened = screen(grid, capture.readings(fitter, settings), settings.max_step)
   marks = screened.map(reading => reading.mark)
   wrapped = screened.map(reading => reading.phase)
-  unwrapped = unwrap(grid, islands.find(grid, marks), wrapped, reliability.rank(grid, screened))
-  level(grid, mark_tears(grid, marks, unwrapped), wrapped, unwrapped, settings.nm_per_cycle)
+  levels = reliability.rank(grid, screened)
+  unwrapped = unwrap(grid, marks, wrapped, levels)
+  map = level(grid, mark_tears(grid, marks, unwrapped), wrapped, unwrapped, settings.nm_per_cycle)
+  proof height_map.phases_show(map, ground_of(grid, screened, levels), Phases { values: unwrapped })
+  map
 }
 
 // Masked and low-contrast pixels guide nothing: two captures that differ only at such pixels give

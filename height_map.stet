@@ -1,9 +1,11 @@
 // What the caller gets back.
 
+import ./contradictions { is_torn }
 import ./grid { Grid }
 import ./islands { are_joined }
 import ./phase { Wrapped }
 import ./reading { Mark }
+import ./route { Ground }
 
 // If the mark isn't `measured`, the height is NaN and the other fields hold 0.
 pub data Pixel {
@@ -66,6 +68,31 @@ pub spec fn HeightMap.has_ordered_labels(self) -> Bool {
         any before in 0..at { @pixels[before].island == pixel.island - 1 }
       }
     }
+}
+
+// Each pixel's unwrapped phase. A map doesn't keep those of its torn pixels.
+pub spec data Phases { values: List<Int> }
+
+pub spec fn HeightMap.is_unwrapped_from(self, ground: Ground) -> Bool {
+  opaque
+
+  any phases: Phases {
+    ground.unwraps_to(phases.values) and @has_phases(ground, phases.values)
+  }
+}
+
+// Whether the map is torn exactly where these phases jump, and has them wherever it's measured.
+pub spec fn HeightMap.has_phases(self, ground: Ground, phases: [Int]) -> Bool {
+  ground.marks.size == @pixels.size and phases.size == @pixels.size and every at, pixel in @pixels {
+    pixel.mark
+        == (if is_torn(ground.grid, ground.marks, phases, at) { :torn } else { ground.marks[at] })
+      and if pixel.mark is :measured { pixel.unwrapped_phase == phases[at] }
+  }
+}
+
+pub proof fn phases_show(map: HeightMap, ground: Ground, phases: Phases) {
+  require ground.unwraps_to(phases.values), map.has_phases(ground, phases.values)
+  claim map.is_unwrapped_from(ground)
 }
 
 // Returns how far one pixel is above another, in nanometers. Pixel (x, y) is number y * width + x.

@@ -114,13 +114,17 @@ fn fill(grid: Grid, marks: [Mark], edit labels: [Size], start: Size, label: Size
   labels[start] = label
   proof joined_to_itself(grid, marks, start)
   while pending.pop() is some(pixel) {
+    decreases pending.size + labels.count(other => other == 0)
+
     // Each pixel with the label has either passed it on, or is waiting to.
     invariant every done in 0..labels.size {
       if labels[done] == label { pending.has(done) or has_spread(grid, marks, labels, done) }
     }
 
     neighbors = grid.neighbors(pixel)
+    spec left = pending.size + labels.count(other => other == 0)
     for at, neighbor in neighbors {
+      invariant pending.size + labels.count(other => other == 0) == left
       invariant labels[start] == label
         and labels[pixel] == label
         and is_filling(grid, marks, old labels, labels, start, label)

@@ -1,10 +1,9 @@
 import random
-import ./reading { Mark }
 
 fn unwrapped(width: Size, is_open: [Bool], wrapped: [Wrapped], levels: [Level]) -> List<Int> {
   grid = Grid { width, height: is_open.size / width }
   marks = is_open.map(open => if open { Mark.measured } else { :masked })
-  unwrap(grid, islands.find(grid, marks), wrapped, levels)
+  unwrap(grid, marks, wrapped, levels)
 }
 
 test "cycles are counted both ways from the most reliable pixel" {

@@ -3,7 +3,7 @@
 part of islands
 
 // Whether the pixel's measured neighbors all have its label.
-spec fn has_spread(grid: Grid, marks: [Mark], labels: [Size], pixel: Int) -> Bool {
+pub spec fn has_spread(grid: Grid, marks: [Mark], labels: [Size], pixel: Int) -> Bool {
   every other in 0..marks.size {
     if grid.are_neighbors(pixel, other) and marks[other] is :measured {
       labels.get(other) == labels.get(pixel)
@@ -69,7 +69,7 @@ proof fn joined_through(grid: Grid, marks: [Mark], start: Int, a: Int, b: Int) {
   }
 }
 
-proof fn joined_share_a_label(grid: Grid, marks: [Mark], labels: [Size], a: Int, b: Int) {
+pub proof fn joined_share_a_label(grid: Grid, marks: [Mark], labels: [Size], a: Int, b: Int) {
   require labels.size == marks.size, are_joined(grid, marks, a, b)
   require every pixel, mark in marks {
     if mark is :measured { has_spread(grid, marks, labels, pixel) }
