@@ -166,3 +166,28 @@ fn mark_pairs(
     :measured
   })
 }
+
+// If each step between measured neighbors is some surface's own, there are no residues.
+pub proof fn slopes_leave_no_residue(
+  grid: Grid,
+  marks: [Mark],
+  wrapped: [Wrapped],
+  surface: [Int],
+) {
+  require marks.size == grid.width * grid.height,
+    wrapped.size == marks.size,
+    surface.size == marks.size
+  require every a in 0..marks.size {
+    every b in 0..marks.size {
+      if marks[a] is :measured and marks[b] is :measured and grid.are_neighbors(a, b) {
+        step(wrapped[a], wrapped[b]) == surface[b] - surface[a]
+      }
+    }
+  }
+
+  claim with_residues(grid, marks, wrapped) == marks
+
+  prove every a in 0..marks.size { not is_residue(grid, marks, wrapped, a) } by {
+    prove (a + grid.width + 1) % grid.width == (a + 1) % grid.width
+  }
+}

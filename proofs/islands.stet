@@ -34,14 +34,14 @@ proof fn path_joins(grid: Grid, marks: [Mark], path: Path, a: Int, b: Int) {
   claim are_joined(grid, marks, a, b)
 }
 
-proof fn joined_to_itself(grid: Grid, marks: [Mark], a: Int) {
+pub proof fn joined_to_itself(grid: Grid, marks: [Mark], a: Int) {
   require 0 <= a < marks.size and marks[a] is :measured
   claim are_joined(grid, marks, a, a)
 
   path_joins(grid, marks, Path { pixels: [a] }, a, a)
 }
 
-proof fn joined_to_neighbor(grid: Grid, marks: [Mark], a: Int, b: Int, c: Int) {
+pub proof fn joined_to_neighbor(grid: Grid, marks: [Mark], a: Int, b: Int, c: Int) {
   require are_joined(grid, marks, a, b), grid.are_neighbors(b, c)
   require 0 <= c < marks.size and marks[c] is :measured
   claim are_joined(grid, marks, a, c)
@@ -53,7 +53,7 @@ proof fn joined_to_neighbor(grid: Grid, marks: [Mark], a: Int, b: Int, c: Int) {
   }
 }
 
-proof fn joined_through(grid: Grid, marks: [Mark], start: Int, a: Int, b: Int) {
+pub proof fn joined_through(grid: Grid, marks: [Mark], start: Int, a: Int, b: Int) {
   require are_joined(grid, marks, start, a), are_joined(grid, marks, start, b)
   claim are_joined(grid, marks, a, b)
 

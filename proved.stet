@@ -1,0 +1,124 @@
+// Rules about `measure` that follow from its claims, or that compare two calls of it.
+
+part proofs/proved
+
+import ./capture { Capture }
+import ./contradictions { is_torn, screen, screened_mark }
+import ./fringes { measure }
+import ./grid { Grid }
+import ./height_map { HeightMap, Phases }
+import ./islands { are_joined }
+import ./phase
+import ./reading { Fitter, Mark, Reading }
+import ./reliability
+import ./route { Ground, Route, ground_of }
+import ./settings { Settings }
+
+// If the pixels that can be read show a surface on which no step reaches `max_step`, then every one
+// of them is measured, and each island has that surface's shape.
+pub proof fn a_good_mirror_comes_back_whole(
+  capture: Capture,
+  settings: Settings,
+  fitter: Fitter,
+  surface: [Int],
+) {
+  require capture.grid() is not none, settings.are_in_range()
+  require identical(Fitter.new(settings.shifts_degrees), some(fitter))
+  claim if measure(capture, settings) returns map
+      and capture.readings(fitter, settings) returns readings {
+    if is_gentle(surface, map.grid(), readings, settings.max_step) {
+      is_true_to(map, readings, surface)
+    }
+  }
+
+  if measure(capture, settings) returns map
+      and capture.readings(fitter, settings) returns readings {
+    if screen(map.grid(), readings, settings.max_step) returns screened {
+      if reliability.rank(map.grid(), screened) returns levels {
+        if is_gentle(surface, map.grid(), readings, settings.max_step) {
+          nothing_is_screened(surface, map.grid(), readings, settings.max_step)
+          every_island_is_sound(
+            map,
+            readings,
+            ground_of(map.grid(), screened, levels),
+            surface,
+            settings.max_step,
+          )
+        }
+      }
+    }
+  }
+}
+
+spec fn is_gentle(surface: [Int], grid: Grid, readings: [Reading], max_step: F64) -> Bool {
+  surface.size == readings.size and every a, here in readings {
+    if here.mark is :measured {
+      (surface[a] - here.phase) % 65_536 == 0 and every b, there in readings {
+        if there.mark is :measured and grid.are_neighbors(a, b) {
+          rise = (surface[a] - surface[b]).abs()
+          rise < 32_768 and F64(rise) < max_step * 65_536.0
+        }
+      }
+    }
+  }
+}
+
+spec fn is_true_to(map: HeightMap, readings: [Reading], surface: [Int]) -> Bool {
+  readings.size == map.pixels.size
+    and surface.size == map.pixels.size
+    and every a, here in map.pixels {
+      here.mark == readings[a].mark and every b, there in map.pixels {
+        if here.island > 0 and here.island == there.island {
+          here.unwrapped_phase - there.unwrapped_phase == surface[a] - surface[b]
+        }
+      }
+    }
+}
+
+// Nothing is torn without a contradiction. Take the island of `anchor`, as it was before any tears.
+// If some surface has its phases and no jumps, the island is measured whole, with that shape.
+pub proof fn a_sound_island_comes_back_whole(
+  map: HeightMap,
+  ground: Ground,
+  surface: [Int],
+  anchor: Int,
+) {
+  require map.is_unwrapped_from(ground), ground.is_whole(), ground.is_usable(anchor)
+  require map.pixels.size == ground.size(), surface.size == ground.size()
+  require explains(surface, ground, anchor)
+  claim has_shape(map, ground, surface, anchor)
+
+  prove every phases: Phases {
+    if ground.unwraps_to(phases.values) and map.has_phases(ground, phases.values) {
+      has_shape(map, ground, surface, anchor)
+    }
+  } by {
+    unwraps_to_the_surface(ground, phases.values, surface, anchor)
+    is_not_torn(ground, phases.values, surface, anchor)
+    islands.joined_to_itself(ground.grid, ground.marks, anchor)
+  }
+}
+
+spec fn explains(surface: [Int], ground: Ground, anchor: Int) -> Bool {
+  require ground.is_whole(), surface.size == ground.size()
+
+  every a, height in surface {
+    if are_joined(ground.grid, ground.marks, anchor, a) {
+      (height - ground.wrapped[a]) % 65_536 == 0 and every b, other in surface {
+        if ground.are_linked(a, b) { (height - other).abs() < 32_768 }
+      }
+    }
+  }
+}
+
+spec fn has_shape(map: HeightMap, ground: Ground, surface: [Int], anchor: Int) -> Bool {
+  require surface.size == map.pixels.size, 0 <= anchor < surface.size
+
+  every at, pixel in map.pixels {
+    if are_joined(ground.grid, ground.marks, anchor, at) {
+      pixel.mark is :measured
+        and pixel.unwrapped_phase - map.pixels[anchor].unwrapped_phase
+          == surface[at] - surface[anchor]
+    }
+  }
+}
