@@ -9,10 +9,72 @@ import ./grid { Grid }
 import ./height_map { HeightMap, Phases }
 import ./islands { are_joined }
 import ./phase
-import ./reading { Fitter, Mark, Reading }
+import ./reading { Fitter, Mark, Reading, has_contrast }
 import ./reliability
 import ./route { Ground, Route, ground_of }
 import ./settings { Settings }
+
+// Masked and low-contrast pixels guide nothing: two captures that differ only at such pixels give
+// the very same map.
+pub proof fn unusable_pixels_guide_nothing(
+  a: Capture,
+  b: Capture,
+  settings: Settings,
+  fitter: Fitter,
+) {
+  require a.width == b.width, a.height == b.height, a.mask == b.mask
+  require a.grid() is not none, b.grid() is not none, settings.are_in_range()
+  require identical(Fitter.new(settings.shifts_degrees), some(fitter))
+  require every pixel in 0..a.mask.size {
+    a.samples(pixel) == b.samples(pixel)
+      or a.mask[pixel] == 0
+      or not (has_contrast(fitter.fit(a.samples(pixel)), settings)
+        or has_contrast(fitter.fit(b.samples(pixel)), settings))
+  }
+
+  claim if measure(a, settings) returns from_a {
+    if measure(b, settings) returns from_b { identical(from_a, from_b) }
+  }
+
+  prove if a.readings(fitter, settings) returns of_a {
+    if b.readings(fitter, settings) returns of_b { identical(of_a, of_b) }
+  }
+}
+
+// Nor does any other pixel that's marked before unwrapping: if two captures get the same marks, and
+// have the same frames at each pixel that's measured or torn, they give the very same map.
+pub proof fn doubted_pixels_guide_nothing(
+  a: Capture,
+  b: Capture,
+  settings: Settings,
+  fitter: Fitter,
+) {
+  require a.width == b.width, a.height == b.height, a.mask == b.mask
+  require a.grid() is not none, b.grid() is not none, settings.are_in_range()
+  require identical(Fitter.new(settings.shifts_degrees), some(fitter))
+
+  claim if measure(a, settings) returns from_a and measure(b, settings) returns from_b {
+    if are_alike(a, b, from_a, from_b) { identical(from_a, from_b) }
+  }
+
+  spec grid = Grid { width: a.width, height: a.height }
+  prove if measure(a, settings) returns from_a and measure(b, settings) returns from_b {
+    if screen(grid, a.readings(fitter, settings), settings.max_step) returns left_a {
+      if screen(grid, b.readings(fitter, settings), settings.max_step) returns left_b {
+        if are_alike(a, b, from_a, from_b) { identical(left_a, left_b) }
+      }
+    }
+  }
+}
+
+spec fn are_alike(a: Capture, b: Capture, from_a: HeightMap, from_b: HeightMap) -> Bool {
+  from_a.pixels.size == from_b.pixels.size and every at, pixel in from_a.pixels {
+    pixel.mark == from_b.pixels[at].mark
+      and if pixel.mark is :measured | :torn {
+        every k in 0..4 { a.frames[k].get(at) == b.frames[k].get(at) }
+      }
+  }
+}
 
 // If the pixels that can be read show a surface on which no step reaches `max_step`, then every one
 // of them is measured, and each island has that surface's shape.
