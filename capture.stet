@@ -1,6 +1,6 @@
 // What the caller's camera saw, and the reading of each of its pixels.
 
-import ./grid { Grid }
+import ./grid { Grid, max_pixels }
 import ./reading { Fitter, Reading }
 import ./settings { Settings }
 
@@ -14,27 +14,39 @@ pub data Capture {
   mask: [u8],
 }
 
+fn Capture.has_equal_sizes(self) -> Bool {
+  size = @mask.size
+  @frames[0].size == size
+    and @frames[1].size == size
+    and @frames[2].size == size
+    and @frames[3].size == size
+}
+
 pub fn Capture.samples(self, pixel: Size) -> [u16; 4] {
+  require @has_equal_sizes(), pixel < @mask.size
+
   // The claims of `measure` call this, and so can't show that it reads the right pixel.
   claim every k in 0..4 { result[k] == @frames[k][pixel] }
 
   [@frames[0][pixel], @frames[1][pixel], @frames[2][pixel], @frames[3][pixel]]
 }
 
-// Returns none unless there are some pixels, and the frames and the mask each have them all.
+// Returns none unless there's a possible number of pixels, and each picture has them all.
 pub fn Capture.grid(self) -> Grid? {
   if @width < 1 or @height < 1 or @width.checked_mul(@height) != @mask.size { return none }
-  if @frames.any(frame => frame.size != @mask.size) { return none }
+  if @mask.size > max_pixels or not @has_equal_sizes() { return none }
   Grid { width: @width, height: @height }
 }
 
 pub fn Capture.reading(self, pixel: Size, fitter: Fitter, settings: Settings) -> Reading {
+  require @has_equal_sizes(), pixel < @mask.size
+
   if @mask[pixel] == 0 { return Reading { mark: :masked } }
   Reading(@samples(pixel), fitter, settings)
 }
 
 pub fn Capture.readings(self, fitter: Fitter, settings: Settings) -> List<Reading> {
-  require every frame in @frames { frame.size == @mask.size }
+  require @has_equal_sizes()
   claim result.size == @mask.size
   claim every pixel, reading in result { identical(reading, @reading(pixel, fitter, settings)) }
 

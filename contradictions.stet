@@ -61,6 +61,8 @@ pub spec fn is_torn(grid: Grid, marks: [Mark], unwrapped: [Int], a: Int) -> Bool
 // The mark that a pixel has when unwrapping begins.
 pub spec fn screened_mark(grid: Grid, readings: [Reading], max_step: F64, pixel: Int) -> Mark {
   require 0 <= pixel < readings.size
+  claim result == readings[pixel].mark
+    or (readings[pixel].mark is :measured and result is :residue | :too_steep)
 
   wrapped = readings.map(reading => reading.phase)
   marks = with_residues(grid, readings.map(reading => reading.mark), wrapped)
@@ -131,6 +133,7 @@ fn mark_steep(grid: Grid, marks: [Mark], wrapped: [Wrapped], max_step: F64) -> L
 // does around a residue, or around a hole that hides one.
 pub fn mark_tears(grid: Grid, marks: [Mark], unwrapped: [Int]) -> List<Mark> {
   require marks.size == grid.size(), unwrapped.size == marks.size
+  proved require every value in unwrapped { value.abs() < 1 << 62 }
   claim result.size == marks.size
   claim every pixel, mark in result {
     mark == if is_torn(grid, marks, unwrapped, pixel) { :torn } else { marks[pixel] }
@@ -148,7 +151,7 @@ pub fn mark_tears(grid: Grid, marks: [Mark], unwrapped: [Int]) -> List<Mark> {
 }
 
 // Gives the mark to each measured pixel that conflicts with a measured neighbor.
-fn mark_pairs(
+inline fn mark_pairs(
   grid: Grid,
   marks: [Mark],
   mark: Mark,

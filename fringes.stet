@@ -1,5 +1,8 @@
 // Turns four phase-shifted photographs of a mirror's fringes into its height map.
 
+// A panic would end the lab's C program, so every index, sum and contract has to be proved.
+must only panic explicitly
+
 import ./capture { Capture }
 import ./contradictions { mark_tears, screen, screened_mark }
 import ./grid { Grid }
@@ -7,7 +10,7 @@ import ./height_map { HeightMap, Phases, Pixel }
 import ./islands
 import ./phase { Wrapped, cycle }
 import ./picture
-import ./reading { Fitter, Mark, mark_for }
+import ./reading { Fitter, Mark, Reading, mark_for }
 import ./reliability
 import ./route { ground_of }
 import ./settings { Settings }
@@ -32,11 +35,15 @@ export fn explain(problem: Problem) -> Text { "{problem}" }
 
 // Measures the mirror in a capture. A bad pixel is marked, and never fails the call.
 export fn measure(capture: Capture, settings: Settings) -> HeightMap fails Problem {
+  claim terminates
+  claim never panics except [phase.from_radians]
+
   // It fails for the caller's mistakes, and for nothing else.
   claim succeeds
     == (capture.width >= 1
       and capture.height >= 1
       and capture.mask.size == capture.width * capture.height
+      and capture.mask.size <= 1 << 46
       and (every frame in capture.frames { frame.size == capture.mask.size })
       and Fitter.new(settings.shifts_degrees) is not none
       and settings.are_in_range())
@@ -112,11 +119,35 @@ export fn measure(capture: Capture, settings: Settings) -> HeightMap fails Probl
   if not settings.are_in_range() { fail :bad_setting }
 
   screened = screen(grid, capture.readings(fitter, settings), settings.max_step)
+  map_of(grid, screened, settings.nm_per_cycle)
+}
+
+// Unwraps the pixels that passed the screening, marks the tears, and levels what's left.
+fn map_of(grid: Grid, screened: [Reading], nm_per_cycle: F64) -> HeightMap {
+  require screened.size == grid.size()
+  claim result.width == grid.width and result.height == grid.height
+  claim result.has_no_jumps() and result.has_true_islands() and result.has_ordered_labels()
+  claim every at, pixel in result.pixels {
+    reading = screened[at]
+    if pixel.mark is :measured {
+      reading.mark is :measured
+        and pixel.wrapped_phase == reading.phase
+        and (pixel.unwrapped_phase - reading.phase) % cycle == 0
+    } else {
+      pixel.height_nm.is_nan()
+        and (pixel.mark == reading.mark or (pixel.mark is :torn and reading.mark is :measured))
+    }
+  }
+
+  claim if reliability.rank(grid, screened) returns levels {
+    result.is_unwrapped_from(ground_of(grid, screened, levels))
+  }
+
   marks = screened.map(reading => reading.mark)
   wrapped = screened.map(reading => reading.phase)
   levels = reliability.rank(grid, screened)
   unwrapped = unwrap(grid, marks, wrapped, levels)
-  map = level(grid, mark_tears(grid, marks, unwrapped), wrapped, unwrapped, settings.nm_per_cycle)
+  map = level(grid, mark_tears(grid, marks, unwrapped), wrapped, unwrapped, nm_per_cycle)
   proof height_map.phases_show(map, ground_of(grid, screened, levels), Phases { values: unwrapped })
   map
 }

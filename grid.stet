@@ -1,6 +1,11 @@
 // A picture's pixels are numbered from 0, row by row from the top left.
 
-pub data Grid { width: Size, height: Size } where width >= 1 and height >= 1
+// With more pixels than this, two unwrapped phases could be too far apart for an Int. No machine
+// has the memory for so many.
+pub const max_pixels = 1 << 46
+
+pub data Grid { width: Size, height: Size }
+  where 1 <= width <= max_pixels and 1 <= height <= max_pixels and width * height <= max_pixels
 
 pub fn Grid.size(self) -> Int { @width * @height }
 
@@ -15,9 +20,8 @@ pub spec fn Grid.are_neighbors(self, a: Int, b: Int) -> Bool {
 // Returns the pixels above, below, to the left and to the right, or none at the picture's edge.
 // The sides come last so that a fill which keeps a stack runs along the rows, as memory does.
 pub fn Grid.neighbors(self, pixel: Size) -> [Size?; 4] {
-  claim if pixel < @width * @height {
-    every other: Size { result.has(some(other)) == @are_neighbors(pixel, other) }
-  }
+  require pixel < @size()
+  claim every other: Size { result.has(some(other)) == @are_neighbors(pixel, other) }
 
   x = pixel % @width
   [

@@ -1,7 +1,7 @@
 // What the caller gets back.
 
 import ./contradictions { is_torn }
-import ./grid { Grid }
+import ./grid { Grid, max_pixels }
 import ./islands { are_joined }
 import ./phase { Wrapped }
 import ./reading { Mark }
@@ -29,7 +29,7 @@ pub data HeightMap {
   // The tilt that was removed, in nanometers for each pixel to the right and for each pixel down.
   tilt_x_nm: F64,
   tilt_y_nm: F64,
-} where width >= 1 and height >= 1 and pixels.size == width * height
+} where width >= 1 and height >= 1 and pixels.size == width * height and pixels.size <= max_pixels
 
 pub spec fn HeightMap.grid(self) -> Grid { Grid { width: @width, height: @height } }
 

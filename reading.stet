@@ -119,6 +119,9 @@ pub fn Reading.new(samples: [u16; 4], fitter: Fitter, settings: Settings) -> Rea
   amplitude = cosine.amplitude()
   if cosine.misfit > settings.max_misfit * amplitude { return Reading { mark: :frames_disagree } }
 
+  // So the angle is a number, and `from_radians` won't panic. The prover can't see into `atan2`.
+  prove not cosine.x.is_nan() and not cosine.y.is_nan()
+
   angle = cosine.y.atan2(cosine.x)
   Reading { mark: :measured, phase: phase.from_radians(angle), amplitude: F32(amplitude) }
 }

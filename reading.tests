@@ -106,3 +106,19 @@ test "shifts that can't give a phase are refused" {
   )
   expect Fitter.new(shifts) is none
 }
+
+// The panic in `from_radians` is the only one that isn't proved to be out of reach.
+test "no brightnesses and no shifts make reading a pixel panic" (
+  samples: [u16; 4],
+  shifts_degrees: [F64; 4],
+) {
+  settings = Settings {
+    shifts_degrees,
+    min_contrast: 0.0,
+    min_amplitude: 1e-300,
+    max_misfit: 1e300,
+  }
+
+  fitter = Fitter.new(shifts_degrees) else return
+  expect Reading(samples, fitter, settings).amplitude.is_finite()
+}

@@ -18,6 +18,7 @@ const levels_per_doubling = 12.0
 // The pixels that aren't measured get level 0.
 pub fn rank(grid: Grid, readings: [Reading]) -> List<Level> {
   require readings.size == grid.size()
+  claim result.size == readings.size
 
   List.filled_by(readings.size, pixel => {
     if readings[pixel].mark is not :measured { return 0 }
@@ -30,6 +31,10 @@ pub fn rank(grid: Grid, readings: [Reading]) -> List<Level> {
 
 // Returns the size of the phase's second difference across three pixels in a line.
 fn bend(readings: [Reading], before: Size?, pixel: Size, after: Size?) -> Int {
+  proved require pixel < readings.size,
+    (before else 0) < readings.size,
+    (after else 0) < readings.size
+
   a = before else return unseen_bend
   b = after else return unseen_bend
   if readings[a].mark is not :measured or readings[b].mark is not :measured { return unseen_bend }

@@ -7,6 +7,8 @@ import ./islands { Islands }
 // Parallel planes, one through each island's center. Heights are in the units of a phase.
 pub type Planes { pub readonly slope_x: F64, pub readonly slope_y: F64, centers: List<Point> }
 
+pub spec fn Planes.count(self) -> Int { @centers.size }
+
 type Point { x: F64 = 0.0, y: F64 = 0.0, z: F64 = 0.0 }
 
 fn Point.new(grid: Grid, pixel: Size, height: Int) -> Point {
@@ -18,6 +20,9 @@ fn Point.minus(self, other: Point) -> Point {
 }
 
 fn centers_of(grid: Grid, found: Islands, heights: [Int]) -> List<Point> {
+  require heights.size == found.labels.size
+  claim result.size == found.count()
+
   var sums = List.filled(found.count(), Point {}), sizes = List.filled(found.count(), 0.0)
   for pixel, label in found.labels {
     if label == 0 { continue }
@@ -34,6 +39,7 @@ fn centers_of(grid: Grid, found: Islands, heights: [Int]) -> List<Point> {
 
 pub fn fit(grid: Grid, found: Islands, heights: [Int]) -> Planes {
   require heights.size == found.labels.size
+  claim result.count() == found.count()
 
   centers = centers_of(grid, found, heights)
   var xx = 0.0, xy = 0.0, yy = 0.0, xz = 0.0, yz = 0.0
@@ -64,6 +70,8 @@ fn slope(rise: F64, spread: F64) -> F64 {
 
 // Returns how far a pixel is above its island's plane.
 pub fn Planes.height_above(self, grid: Grid, pixel: Size, label: Size, height: Int) -> F64 {
+  proved require 1 <= label <= @count()
+
   offset = Point(grid, pixel, height).minus(@centers[label - 1])
   offset.z - @slope_x * offset.x - @slope_y * offset.y
 }
