@@ -8,6 +8,7 @@ import ./contradictions { mark_tears, screen, screened_mark }
 import ./grid { Grid }
 import ./height_map { HeightMap, Phases, Pixel }
 import ./islands
+import ./leveling
 import ./phase { Wrapped, cycle }
 import ./picture
 import ./reading { Fitter, Mark, Reading, mark_for }
@@ -114,6 +115,9 @@ export fn measure(capture: Capture, settings: Settings) -> HeightMap fails Probl
   // The labels run from 1 to `island_count` with no gap, in the order of their first pixels.
   claim if succeeds { result.has_ordered_labels() }
 
+  // The tilt is the least-squares slope of the rises within islands, and a height is what's left.
+  claim if succeeds { result.is_level(settings.nm_per_cycle) }
+
   grid = capture.grid() else fail :wrong_size
   fitter = Fitter.new(settings.shifts_degrees) else fail :bad_shifts
   if not settings.are_in_range() { fail :bad_setting }
@@ -127,6 +131,7 @@ fn map_of(grid: Grid, screened: [Reading], nm_per_cycle: F64) -> HeightMap {
   require screened.size == grid.size()
   claim result.width == grid.width and result.height == grid.height
   claim result.has_no_jumps() and result.has_true_islands() and result.has_ordered_labels()
+  claim result.is_level(nm_per_cycle)
   claim every at, pixel in result.pixels {
     reading = screened[at]
     if pixel.mark is :measured {
@@ -161,6 +166,8 @@ fn level(
   nm_per_cycle: F64,
 ) -> HeightMap {
   require marks.size == grid.size(), wrapped.size == marks.size, unwrapped.size == marks.size
+  proved require every value in unwrapped { value.abs() < 1 << 62 }
+  claim result.is_level(nm_per_cycle)
   claim result.width == grid.width and result.height == grid.height
   claim result.marks() == marks and result.has_true_islands() and result.has_ordered_labels()
   claim every at, pixel in result.pixels {
@@ -180,15 +187,23 @@ fn level(
   pixels = List.filled_by(marks.size, at => {
     if marks[at] is not :measured { return Pixel { mark: marks[at] } }
 
-    island = found.labels[at]
     Pixel {
       mark: :measured,
-      island,
-      height_nm: planes.height_above(grid, at, island, unwrapped[at]) * nm_per_unit,
+      island: found.labels[at],
+      height_nm: planes.height_above(grid, found, unwrapped, at) * nm_per_unit,
       wrapped_phase: wrapped[at],
       unwrapped_phase: unwrapped[at],
     }
   })
+
+  prove identical(
+    leveling.relief_of(
+      grid.width,
+      pixels.map(pixel => pixel.island),
+      pixels.map(pixel => pixel.unwrapped_phase),
+    ),
+    leveling.relief_of(grid.width, found.labels, unwrapped),
+  )
 
   // Each island's first pixel is the one that shows that its label is used.
   prove every label in 1..=found.count() { pixels[found.firsts[label - 1]].island == label }

@@ -3,6 +3,7 @@
 import ./contradictions { is_torn }
 import ./grid { Grid, max_pixels }
 import ./islands { are_joined }
+import ./leveling { Relief, relief_of }
 import ./phase { Wrapped }
 import ./reading { Mark }
 import ./route { Ground }
@@ -95,11 +96,28 @@ pub proof fn phases_show(map: HeightMap, ground: Ground, phases: Phases) {
   claim map.is_unwrapped_from(ground)
 }
 
+pub spec fn HeightMap.relief(self) -> Relief {
+  relief_of(@width, @pixels.map(pixel => pixel.island), @pixels.map(pixel => pixel.unwrapped_phase))
+}
+
+// Whether the tilt and each measured height are those of the map's own relief, in nanometers.
+pub spec fn HeightMap.is_level(self, nm_per_cycle: F64) -> Bool {
+  ((across, down), scale) = (@relief().slopes(), nm_per_cycle / 65_536.0)
+  identical((@tilt_x_nm, @tilt_y_nm), (across * scale, down * scale))
+    and every at, pixel in @pixels {
+      if pixel.mark is :measured { identical(pixel.height_nm, @relief().height(at) * scale) }
+    }
+}
+
 // Returns how far one pixel is above another, in nanometers. Pixel (x, y) is number y * width + x.
 // There's no answer unless both are in the map, and measured, and on the same island.
 export fn HeightMap.difference_nm(self, pixel: Int, reference: Int) -> F64? {
   claim if @has_true_islands() {
     (result is not none) == are_joined(@grid(), @marks(), pixel, reference)
+  }
+
+  claim if result is some(nm) {
+    identical(nm, @pixels[pixel].height_nm - @pixels[reference].height_nm)
   }
 
   a = try @pixels.get(pixel)

@@ -184,3 +184,28 @@ spec fn has_shape(map: HeightMap, ground: Ground, surface: [Int], anchor: Int) -
     }
   }
 }
+
+// No height between islands is claimed: two of `measure`'s maps that differ only in how high each
+// island's phases are have the very same tilt and heights, and so the same differences.
+pub proof fn raising_an_island_changes_no_height(a: HeightMap, b: HeightMap, nm_per_cycle: F64) {
+  require a.is_level(nm_per_cycle), b.is_level(nm_per_cycle)
+  require a.width == b.width, a.pixels.size == b.pixels.size
+  require every at, here in a.pixels {
+    here.mark == b.pixels[at].mark
+      and here.island == b.pixels[at].island
+      and every other, there in a.pixels {
+        if here.island > 0 and here.island == there.island {
+          here.unwrapped_phase - there.unwrapped_phase
+            == b.pixels[at].unwrapped_phase - b.pixels[other].unwrapped_phase
+        }
+      }
+  }
+
+  claim identical((a.tilt_x_nm, a.tilt_y_nm), (b.tilt_x_nm, b.tilt_y_nm))
+  claim every at, pixel in a.pixels {
+    if pixel.mark is :measured { identical(pixel.height_nm, b.pixels[at].height_nm) }
+  }
+
+  prove a.pixels.map(pixel => pixel.island) == b.pixels.map(pixel => pixel.island)
+  prove identical(a.relief(), b.relief())
+}

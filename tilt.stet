@@ -3,16 +3,39 @@
 
 import ./grid { Grid }
 import ./islands { Islands }
+import ./leveling { Moments, Relief, Spot, relief_of }
 
 // Parallel planes, one through each island's center. Heights are in the units of a phase.
 pub type Planes { pub readonly slope_x: F64, pub readonly slope_y: F64, centers: List<Point> }
 
-pub spec fn Planes.count(self) -> Int { @centers.size }
+pub spec fn Planes.are_fitted_to(self, relief: Relief, count: Int) -> Bool {
+  identical((@slope_x, @slope_y), relief.slopes())
+    and @centers.size == count
+    and every i, center in @centers { identical(center.spot(), relief.mean(i + 1)) }
+}
+
+// Whether each pixel has a height, and no difference of two can overflow.
+pub spec fn are_heights_of(found: Islands, heights: [Int]) -> Bool {
+  heights.size == found.labels.size and every height in heights { height.abs() < 1 << 62 }
+}
 
 type Point { x: F64 = 0.0, y: F64 = 0.0, z: F64 = 0.0 }
 
-fn Point.new(grid: Grid, pixel: Size, height: Int) -> Point {
-  Point { x: F64(pixel % grid.width), y: F64(pixel / grid.width), z: F64(height) }
+spec fn Point.spot(self) -> Spot { Spot { x: @x, y: @y, z: @z } }
+
+// The height is taken from the island's first pixel while it's still a whole number, so that not
+// even the rounding depends on how high the island is.
+fn Point.new(grid: Grid, found: Islands, heights: [Int], pixel: Size) -> Point {
+  proved require are_heights_of(found, heights), pixel < heights.size and found.labels[pixel] > 0
+  claim identical(result.spot(), relief_of(grid.width, found.labels, heights).spot(pixel))
+
+  first = found.firsts[found.labels[pixel] - 1]
+  prove found.labels.find(found.labels[pixel]) == first
+  Point {
+    x: F64(pixel % grid.width),
+    y: F64(pixel / grid.width),
+    z: F64(heights[pixel] - heights[first]),
+  }
 }
 
 fn Point.minus(self, other: Point) -> Point {
@@ -20,32 +43,43 @@ fn Point.minus(self, other: Point) -> Point {
 }
 
 fn centers_of(grid: Grid, found: Islands, heights: [Int]) -> List<Point> {
-  require heights.size == found.labels.size
+  proved require are_heights_of(found, heights)
+  spec relief = relief_of(grid.width, found.labels, heights)
   claim result.size == found.count()
+  claim every i, center in result { identical(center.spot(), relief.mean(i + 1)) }
 
-  var sums = List.filled(found.count(), Point {}), sizes = List.filled(found.count(), 0.0)
+  var sums = List.filled(found.count(), Point {}), sizes = List.filled(found.count(), 0)
   for pixel, label in found.labels {
+    invariant every i, sum in sums { identical(sum.spot(), relief.total(i + 1, pixel)) }
+    invariant every i, size in sizes {
+      size == found.labels[..pixel].count(other => other == i + 1)
+    }
+
     if label == 0 { continue }
-    point = Point(grid, pixel, heights[pixel])
+    point = Point(grid, found, heights, pixel)
     edit sum = sums[label - 1]
     sum = Point { x: sum.x + point.x, y: sum.y + point.y, z: sum.z + point.z }
-    sizes[label - 1] += 1.0
+    sizes[label - 1] += 1
   }
 
   List.filled_by(found.count(), i => {
-    Point { x: sums[i].x / sizes[i], y: sums[i].y / sizes[i], z: sums[i].z / sizes[i] }
+    size = F64(sizes[i])
+    Point { x: sums[i].x / size, y: sums[i].y / size, z: sums[i].z / size }
   })
 }
 
 pub fn fit(grid: Grid, found: Islands, heights: [Int]) -> Planes {
-  require heights.size == found.labels.size
-  claim result.count() == found.count()
+  proved require are_heights_of(found, heights)
+  spec relief = relief_of(grid.width, found.labels, heights)
+  claim result.are_fitted_to(relief, found.count())
 
   centers = centers_of(grid, found, heights)
   var xx = 0.0, xy = 0.0, yy = 0.0, xz = 0.0, yz = 0.0
   for pixel, label in found.labels {
+    invariant identical(Moments { xx, xy, yy, xz, yz }, relief.moments(pixel))
+
     if label == 0 { continue }
-    Point { x, y, z } = Point(grid, pixel, heights[pixel]).minus(centers[label - 1])
+    Point { x, y, z } = Point(grid, found, heights, pixel).minus(centers[label - 1])
     (xx, xy, yy) = (xx + x * x, xy + x * y, yy + y * y)
     (xz, yz) = (xz + x * z, yz + y * z)
   }
@@ -68,10 +102,13 @@ fn slope(rise: F64, spread: F64) -> F64 {
   if spread == 0.0 { 0.0 } else { rise / spread }
 }
 
-// Returns how far a pixel is above its island's plane.
-pub fn Planes.height_above(self, grid: Grid, pixel: Size, label: Size, height: Int) -> F64 {
-  proved require 1 <= label <= @count()
+// Returns how far a measured pixel is above its island's plane.
+pub fn Planes.height_above(self, grid: Grid, found: Islands, heights: [Int], pixel: Size) -> F64 {
+  proved require are_heights_of(found, heights), pixel < heights.size and found.labels[pixel] > 0
+  spec relief = relief_of(grid.width, found.labels, heights)
+  proved require @are_fitted_to(relief, found.count())
+  claim identical(result, relief.height(pixel))
 
-  offset = Point(grid, pixel, height).minus(@centers[label - 1])
+  offset = Point(grid, found, heights, pixel).minus(@centers[found.labels[pixel] - 1])
   offset.z - @slope_x * offset.x - @slope_y * offset.y
 }

@@ -10,11 +10,7 @@ fn leveled(found: Islands, heights: [Int]) -> List<F64> {
   planes = fit(small_grid, found, heights)
   List.filled_by(20, pixel => {
     label = found.labels[pixel]
-    if label == 0 {
-      0.0
-    } else {
-      planes.height_above(small_grid, pixel, label, heights[pixel])
-    }
+    if label == 0 { 0.0 } else { planes.height_above(small_grid, found, heights, pixel) }
   })
 }
 
@@ -62,4 +58,15 @@ test "tilting the mirror or raising single islands changes nothing" (
   })
 
   for pixel, after in leveled(found, moved) { expect after.is_near(before[pixel], 1e-4) }
+}
+
+test "raising single islands doesn't even change the rounding" (
+  is_open: [Bool; 20],
+  heights: [i16; 20],
+  lifts: [i32; 11],
+) {
+  found = islands_of(is_open)
+  raised =
+    List.filled_by(20, pixel => Int(heights[pixel]) + 1_000_003 * Int(lifts[found.labels[pixel]]))
+  expect leveled(found, raised) == leveled(found, heights.map(height => Int(height)))
 }
