@@ -8,6 +8,7 @@ import ./fringes { measure }
 import ./grid { Grid }
 import ./height_map { HeightMap, Phases }
 import ./islands { are_joined }
+import ./leveling { Relief, Spot, as_float }
 import ./phase
 import ./reading { Fitter, Mark, Reading, has_contrast }
 import ./reliability
@@ -208,4 +209,55 @@ pub proof fn raising_an_island_changes_no_height(a: HeightMap, b: HeightMap, nm_
 
   prove a.pixels.map(pixel => pixel.island) == b.pixels.map(pixel => pixel.island)
   prove identical(a.relief(), b.relief())
+}
+
+// A height difference is the phase difference in nanometers, less the tilt that the map reports,
+// to within a picometer. Rounding grows with the numbers, so this is for a map of ordinary size.
+pub proof fn a_difference_is_the_phases_less_the_tilt(
+  map: HeightMap,
+  nm_per_cycle: F64,
+  a: Int,
+  b: Int,
+) {
+  require map.is_level(nm_per_cycle), is_ordinary(map, nm_per_cycle)
+  claim if map.difference_nm(a, b) is some(difference) {
+    (across, down) = (
+      as_float(a % map.width) - as_float(b % map.width),
+      as_float(a / map.width) - as_float(b / map.width),
+    )
+    rise = as_float(map.pixels[a].unwrapped_phase - map.pixels[b].unwrapped_phase)
+      * (nm_per_cycle / 65_536.0)
+    (difference + map.tilt_x_nm * across + map.tilt_y_nm * down - rise).abs() <= 0.001
+  }
+
+  if map.difference_nm(a, b) is not none {
+    (relief, island) = (map.relief(), map.pixels[a].island)
+    relief_is_bounded(map, nm_per_cycle)
+    mean_is_bounded(relief, a)
+    rises_differ_as_phases(map, nm_per_cycle, a, b)
+    rise = as_float(map.pixels[a].unwrapped_phase - map.pixels[b].unwrapped_phase)
+    (across, down) = relief.slopes()
+    slope_is_bounded(across, nm_per_cycle)
+    slope_is_bounded(down, nm_per_cycle)
+    mean_cancels(
+      relief.spot(a),
+      relief.spot(b),
+      relief.mean(island),
+      across,
+      down,
+      rise,
+      nm_per_cycle,
+    )
+  }
+}
+
+// Up to 100,000 pixels each way and 65,536 cycles of phase, with under a cycle of tilt to a pixel.
+spec fn is_ordinary(map: HeightMap, nm_per_cycle: F64) -> Bool {
+  map.width <= 100_000
+    and map.height <= 100_000
+    and 1.0 <= nm_per_cycle <= 10_000.0
+    and map.tilt_x_nm.abs() <= nm_per_cycle
+    and map.tilt_y_nm.abs() <= nm_per_cycle
+    and map.has_true_islands()
+    and every pixel in map.pixels { pixel.unwrapped_phase.abs() <= 1 << 32 }
 }
