@@ -106,7 +106,7 @@ export fn measure(capture: Capture, settings: Settings) -> HeightMap fails Probl
   // Measured neighbors are less than half a cycle apart, and other pixels have no height.
   claim if succeeds { result.has_no_jumps() }
   claim if succeeds {
-    every pixel in result.pixels { pixel.mark is :measured or pixel.height_nm.is_nan() }
+    every pixel in result.pixels { pixel.mark is :measured or pixel.is_blank() }
   }
 
   // Two pixels have the same label exactly when measured pixels join them.
@@ -139,7 +139,7 @@ fn map_of(grid: Grid, screened: [Reading], nm_per_cycle: F64) -> HeightMap {
         and pixel.wrapped_phase == reading.phase
         and (pixel.unwrapped_phase - reading.phase) % cycle == 0
     } else {
-      pixel.height_nm.is_nan()
+      pixel.is_blank()
         and (pixel.mark == reading.mark or (pixel.mark is :torn and reading.mark is :measured))
     }
   }
@@ -175,7 +175,7 @@ fn level(
       and if pixel.mark is :measured {
         pixel.wrapped_phase == wrapped[at] and pixel.unwrapped_phase == unwrapped[at]
       } else {
-        pixel.height_nm.is_nan()
+        pixel.is_blank()
       }
   }
 

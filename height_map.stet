@@ -21,6 +21,10 @@ pub data Pixel {
   unwrapped_phase: Int = 0,
 }
 
+pub spec fn Pixel.is_blank(self) -> Bool {
+  @height_nm.is_nan() and @island == 0 and @wrapped_phase == 0 and @unwrapped_phase == 0
+}
+
 pub data HeightMap {
   width: Size,
   height: Size,
