@@ -58,6 +58,33 @@ static void test_csv(void) {
   fringes_drop_HeightMap(&map);
 }
 
+// Each setting is changed alone, and turns the same two good pixels into something else.
+static void test_each_setting_reaches_the_library(void) {
+  const uint16_t frames[4][2] = {{300, 200}, {210, 110}, {100, 200}, {210, 310}};
+  const uint8_t mask[] = {1, 1};
+  fringes_Capture capture = {.width = 2, .height = 1, .mask = {mask, 2}};
+  for (int k = 0; k < 4; k++) capture.frames.data[k] = (fringes_U16Slice){frames[k], 2};
+
+  fringes_Settings settings[6];
+  for (int i = 0; i < 6; i++) settings[i] = fringes_default_settings();
+  settings[0].nm_per_cycle = 100;
+  settings[1].shifts_degrees = (fringes_F64Array4){{0, -90, -180, -270}};
+  settings[2].min_contrast = 0.5;
+  settings[3].min_amplitude = 101;
+  settings[4].max_misfit = 0.04;
+  settings[5].max_step = 0.25;
+  const double tilts[] = {25, -79.1, 0, 0, 0, 0};
+  const fringes_Mark marks[] = {fringes_Mark_measured,     fringes_Mark_measured,        fringes_Mark_low_contrast,
+                                fringes_Mark_low_contrast, fringes_Mark_frames_disagree, fringes_Mark_too_steep};
+
+  for (int i = 0; i < 6; i++) {
+    fringes_HeightMapOrProblem result = fringes_measure(&capture, &settings[i]);
+    EXPECT(result.kind == fringes_HeightMapOrProblem_ok);
+    EXPECT(result.ok.pixels.data[0].mark == marks[i] && result.ok.tilt_x_nm == tilts[i]);
+    fringes_drop_HeightMap(&result.ok);
+  }
+}
+
 static void expect_refusal(fringes_Capture capture, fringes_Settings settings, fringes_Problem problem) {
   fringes_HeightMapOrProblem result = fringes_measure(&capture, &settings);
   EXPECT(result.kind == fringes_HeightMapOrProblem_failed && result.failed == problem);
@@ -130,12 +157,44 @@ static void test_a_full_size_rough_surface_has_no_jumps(void) {
   fringes_drop_HeightMap(&map);
 }
 
+// Of all islands, a long stair of single pixels is the nearest to showing only one slope.
+static Spot stair(int x, int y) {
+  return (Spot){.cycles = 0.25 * (x - y), .contrast = 0.9, .is_masked = x != y && x != y + 1};
+}
+
+static void test_a_full_size_stair_shows_both_slopes(void) {
+  fringes_HeightMap map = measure(WIDTH, HEIGHT, stair, 0);
+  EXPECT(map.island_count == 1);
+  EXPECT(fabs(map.tilt_x_nm - 79.1) < 1e-6 && fabs(map.tilt_y_nm + 79.1) < 1e-6);
+  for (int i = 0; i < WIDTH * HEIGHT; i++) {
+    if (!stair(i % WIDTH, i / WIDTH).is_masked) EXPECT(fabs(map.pixels.data[i].height_nm) < 1e-3);
+  }
+  fringes_drop_HeightMap(&map);
+}
+
+static Spot checkerboard(int x, int y) {
+  return (Spot){.cycles = 0.1 * x, .contrast = 0.9, .is_masked = (x + y) % 2};
+}
+
+static void test_six_million_islands_are_numbered_in_order(void) {
+  fringes_HeightMap map = measure(WIDTH, HEIGHT, checkerboard, 0);
+  EXPECT(map.island_count == WIDTH * HEIGHT / 2 && map.tilt_x_nm == 0 && map.tilt_y_nm == 0);
+  for (int i = 0; i < WIDTH * HEIGHT; i++) {
+    if (checkerboard(i % WIDTH, i / WIDTH).is_masked) continue;
+    EXPECT(map.pixels.data[i].island == i / 2 + 1 && map.pixels.data[i].height_nm == 0);
+  }
+  fringes_drop_HeightMap(&map);
+}
+
 int main(void) {
   test_marks();
   test_differences();
   test_csv();
+  test_each_setting_reaches_the_library();
   test_mistakes_are_refused();
   test_a_full_size_mirror_has_its_true_shape();
   test_a_full_size_rough_surface_has_no_jumps();
+  test_a_full_size_stair_shows_both_slopes();
+  test_six_million_islands_are_numbered_in_order();
   puts("The C tests passed.");
 }
