@@ -127,7 +127,7 @@ export fn measure(capture: Capture, settings: Settings) -> HeightMap fails Probl
 }
 
 // Unwraps the pixels that passed the screening, marks the tears, and levels what's left.
-fn map_of(grid: Grid, screened: [Reading], nm_per_cycle: F64) -> HeightMap {
+fn map_of(grid: Grid, take screened: List<Reading>, nm_per_cycle: F64) -> HeightMap {
   require screened.size == grid.size()
   claim result.width == grid.width and result.height == grid.height
   claim result.has_no_jumps() and result.has_true_islands() and result.has_ordered_labels()
@@ -151,9 +151,12 @@ fn map_of(grid: Grid, screened: [Reading], nm_per_cycle: F64) -> HeightMap {
   marks = screened.map(reading => reading.mark)
   wrapped = screened.map(reading => reading.phase)
   levels = reliability.rank(grid, screened)
+  spec ground = ground_of(grid, screened, levels)
+  drop(screened)  // The map will need the room.
+
   unwrapped = unwrap(grid, marks, wrapped, levels)
   map = level(grid, mark_tears(grid, marks, unwrapped), wrapped, unwrapped, nm_per_cycle)
-  proof height_map.phases_show(map, ground_of(grid, screened, levels), Phases { values: unwrapped })
+  proof height_map.phases_show(map, ground, Phases { values: unwrapped })
   map
 }
 
