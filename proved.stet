@@ -3,7 +3,7 @@
 part proofs/proved
 
 import ./capture { Capture }
-import ./contradictions { is_torn, screen, screened_mark }
+import ./contradictions { screen, screened_mark }
 import ./fringes { measure }
 import ./grid { Grid }
 import ./height_map { HeightMap, Phases }
@@ -157,7 +157,6 @@ pub proof fn a_sound_island_comes_back_whole(
     }
   } by {
     unwraps_to_the_surface(ground, phases.values, surface, anchor)
-    is_not_torn(ground, phases.values, surface, anchor)
     islands.joined_to_itself(ground.grid, ground.marks, anchor)
   }
 }

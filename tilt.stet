@@ -30,7 +30,6 @@ fn Point.new(grid: Grid, found: Islands, heights: [Int], pixel: Size) -> Point {
   claim identical(result.spot(), relief_of(grid.width, found.labels, heights).spot(pixel))
 
   first = found.firsts[found.labels[pixel] - 1]
-  prove found.labels.find(found.labels[pixel]) == first
   Point {
     x: F64(pixel % grid.width),
     y: F64(pixel / grid.width),

@@ -150,15 +150,10 @@ fn starting_pixels(found: Islands, levels: [Level]) -> List<Size> {
 
   var starts = copy found.firsts
   for pixel, label in found.labels {
-    invariant starts.size == found.count()
     invariant every i, start in starts {
       start < levels.size
         and found.labels[start] == i + 1
         and (start < pixel or start == found.firsts[i])
-    }
-
-    invariant every seen in 0..pixel {
-      if found.labels[seen] > 0 { is_preferred(levels, starts[found.labels[seen] - 1], seen) }
     }
 
     if label > 0 and levels[pixel] > levels[starts[label - 1]] { starts[label - 1] = pixel }

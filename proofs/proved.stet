@@ -41,11 +41,9 @@ proof fn follows_its_root(
   decreases max(route.turns[pixel], 0)
 
   guide = route.guides[pixel]
-  prove ground.follows_guide(route, phases, pixel)
   if guide != pixel {
     islands.joined_to_neighbor(ground.grid, ground.marks, anchor, pixel, guide)
     follows_its_root(ground, route, phases, surface, anchor, guide)
-    prove phases[pixel] - phases[guide] == surface[pixel] - surface[guide]
   }
 }
 
@@ -65,13 +63,13 @@ proof fn shares_the_offset(
   claim 0 <= pixel < phases.size
     and phases[pixel] - surface[pixel] == phases[anchor] - surface[anchor]
 
-  prove ground.is_usable(pixel)
-
   islands.joined_to_itself(ground.grid, ground.marks, anchor)
   follows_its_root(ground, route, phases, surface, anchor, anchor)
   follows_its_root(ground, route, phases, surface, anchor, pixel)
   (a, b) = (root_of(ground, route, phases, anchor), root_of(ground, route, phases, pixel))
   islands.joined_through(ground.grid, ground.marks, anchor, a, b)
+
+  // Each root is preferred to the other, so they're one pixel.
   islands.joined_through(ground.grid, ground.marks, anchor, b, a)
   prove a == b
 }
@@ -94,26 +92,6 @@ proof fn unwraps_to_the_surface(ground: Ground, phases: [Int], surface: [Int], a
   }
 }
 
-proof fn is_not_torn(ground: Ground, phases: [Int], surface: [Int], anchor: Int) {
-  require ground.is_whole(), surface.size == ground.size(), explains(surface, ground, anchor)
-  require is_parallel(ground, phases, surface, anchor)
-  claim every at in 0..phases.size {
-    if are_joined(ground.grid, ground.marks, anchor, at) {
-      ground.is_usable(at) and not is_torn(ground.grid, ground.marks, phases, at)
-    }
-  }
-
-  prove every a in 0..phases.size {
-    every b in 0..phases.size {
-      if are_joined(ground.grid, ground.marks, anchor, a) and ground.are_linked(a, b) {
-        (phases[a] - phases[b]).abs() < 32_768
-      }
-    }
-  } by {
-    islands.joined_to_neighbor(ground.grid, ground.marks, anchor, a, b)
-  }
-}
-
 proof fn nothing_is_screened(surface: [Int], grid: Grid, readings: [Reading], max_step: F64) {
   require is_gentle(surface, grid, readings, max_step), readings.size == grid.width * grid.height
   claim every at, reading in readings {
@@ -121,13 +99,6 @@ proof fn nothing_is_screened(surface: [Int], grid: Grid, readings: [Reading], ma
   }
 
   (marks, wrapped) = (readings.map(reading => reading.mark), readings.map(reading => reading.phase))
-  prove every a in 0..marks.size {
-    every b in 0..marks.size {
-      if marks[a] is :measured and marks[b] is :measured and grid.are_neighbors(a, b) {
-        phase.step(wrapped[a], wrapped[b]) == surface[b] - surface[a]
-      }
-    }
-  }
 
   contradictions.slopes_leave_no_residue(grid, marks, wrapped, surface)
 }
@@ -155,10 +126,6 @@ proof fn every_island_is_sound(
       has_shape(map, ground, surface, at) and map.pixels[at].mark is :measured
     }
   } by {
-    prove every a in 0..surface.size {
-      if are_joined(ground.grid, ground.marks, at, a) { ground.is_usable(a) }
-    }
-
     a_sound_island_comes_back_whole(map, ground, surface, at)
     islands.joined_to_itself(ground.grid, ground.marks, at)
   }

@@ -71,11 +71,6 @@ proof fn takes_its_turn(
   }
 
   claim is_in_order(ground, after, turns.with_item_at(next, turn), turn + 1)
-
-  prove ground.was_clearest(turns.with_item_at(next, turn), next)
-  prove every pixel, state in before {
-    if state is :done { ground.was_clearest(turns.with_item_at(next, turn), pixel) }
-  }
 }
 
 // Once nothing waits, an island that has one pixel done has them all done.
@@ -89,13 +84,9 @@ proof fn is_done_if_joined(ground: Ground, progress: [Progress], start: Int, pix
   require islands.are_joined(ground.grid, ground.marks, start, pixel)
   claim progress[pixel] is :done
 
-  islands.joined_share_a_label(
-    ground.grid,
-    ground.marks,
-    progress.map(state => Size(Int(state is :done))),
-    start,
-    pixel,
-  )
+  // Being done has spread to every neighbor, as a label does, so it's the same all along a path.
+  is_done = progress.map(state => Size(Int(state is :done)))
+  islands.joined_share_a_label(ground.grid, ground.marks, is_done, start, pixel)
 }
 
 proof fn route_shows(ground: Ground, route: Route, unwrapped: [Int]) {
