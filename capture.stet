@@ -41,6 +41,9 @@ pub fn Capture.grid(self) -> Grid? {
 pub fn Capture.reading(self, pixel: Size, fitter: Fitter, settings: Settings) -> Reading {
   require @has_equal_sizes(), pixel < @mask.size
 
+  // The claims of `measure` call this too.
+  claim @mask[pixel] == 0 or identical(result, Reading(@samples(pixel), fitter, settings))
+
   if @mask[pixel] == 0 { return Reading { mark: :masked } }
   Reading(@samples(pixel), fitter, settings)
 }
