@@ -4,22 +4,28 @@
 - **Which four shifts?** The spec only says that they're known. The caller names them, and the default is 0, 90, 180 and 270 degrees.
 - **Does a doubtful spot keep a height?** The spec says both "masking" and "marked". Here it has a mark that says why, and no height.
 - **Is tilt removed from each island, or from the mirror?** "Overall tilt" is taken as one slope for the whole mirror, so an island that leans against the others still shows it.
+- **May a torn pixel guide its neighbors?** The spec only rules out masked and low-contrast ones. A tear is found by unwrapping through it, so its pixels have guided others by the time they're marked.
 
 ## Rules that must always hold
 1. **Whole cycles.** Unwrapping changes a pixel's phase by a whole number of cycles, and nothing else.
-2. **No guidance from bad pixels.** What the camera saw at a masked or low-contrast pixel has no effect on any other pixel.
-3. **Separate islands.** Two pixels have the same label exactly when a path of measured pixels joins them.
+2. **No guidance from bad pixels.** What the camera saw at a masked or low-contrast pixel has no effect on any other pixel. One that's marked `frames_disagree`, `residue` or `too_steep` guides nothing either.
+3. **Separate islands.** Two pixels have the same label exactly when a path of measured pixels joins them. Labels run from 1 without a gap, in the order of their first pixels.
 4. **No height across a gap.** No height difference is given between islands, and the tilt doesn't depend on one.
 5. **No hidden contradiction.** Measured neighbors are less than half a cycle apart, so every route between two pixels gives the same height difference. A pixel where that can't be done is marked, and has no height.
 6. **Clearest first.** Unwrapping starts at each island's most reliable pixel, and always goes on to the most reliable one that it can reach.
 7. **A good mirror comes back whole.** Clean fringes give the mirror's true shape, less its tilt, with nothing marked as doubtful.
+8. **No mark without its reason.** The caller's settings decide the marks, and a pixel that earns none is measured.
+9. **No input ends the caller's program,** short of running it out of memory or breaking the header's rules.
 
 ## Other rules
 - Pixels that touch only at a corner aren't neighbors.
 - Reliability falls with faint fringes and with bends in the phase, and beside an unusable pixel or the picture's edge. It has 256 levels, and of two pixels on one level, the one that was reached first goes first.
 - A pixel with several faults gets the first mark in README.md's table.
-- Every pixel of a contradiction is marked: all four of a residue, and both sides of a steep step or a tear.
+- Every pixel of a contradiction is marked: all four of a residue, and both sides of a steep step or a tear. Steps are only judged between pixels that have no mark yet, so a steep step to a residue's corner marks nothing more.
+- A pixel that's exactly at `min_amplitude`, `min_contrast` or `max_misfit` passes. A step of exactly `max_step` is too steep.
 - Islands are labeled after the tears are marked, so a tear that cuts one in two gives two labels.
 - If no island is more than one pixel wide, the tilt across is 0, and likewise down.
 - Shifts are refused if they're so alike that they'd magnify noise about a hundred times.
+- A picture of more than 2^46 pixels is refused as the wrong size.
+- `nm_per_cycle` has no upper limit, so one near the largest float can make heights infinite.
 - The CSV rounds heights to three decimal places.

@@ -46,7 +46,7 @@ out/fringes.h describes every setting and field. The defaults are for shifts of 
 | `fringes_HeightMap_to_csv` | Lines of `x,y,mark,island,height_nm` |
 | `fringes_to_ppm` | A picture, in which masked pixels are black, faint ones gray, and contradictions red |
 
-A 12-megapixel capture takes about 4 seconds on one core, and about 900 MB. Running out of memory ends the process, unless the call is made inside `fringes_TRY`.
+A 12-megapixel capture takes 2 to 4 seconds on one core, and from 800 MB to 1 GB, counting the frames. Running out of memory ends the process, unless the call is made inside `fringes_TRY`.
 
 ## Reading the map
 Each pixel has a mark, and only a `measured` one has a height. The others have NaN.
@@ -65,18 +65,37 @@ Measured pixels that are joined side by side form an island. **Heights are from 
 Agreement isn't truth. A cliff of a whole number of cycles looks flat, and an island on which the fringes are less than two pixels apart looks like a gentler slope, which also skews the tilt. A few pixels in a patch of noise can agree by chance, so distrust tiny islands. A `torn` seam says that a cycle goes missing somewhere around it, though not always just there.
 
 ## What's proved
-For every call of `fringes_measure` that returns:
+The claims are on `measure` in fringes.stet, and in proved.stet. They start from the cosine that was fitted to each pixel, the phase read from it and the pixel's reliability, which are only tested.
+
+**Calls**
+- `fringes_measure` always ends. It fails only for a wrong size, a setting outside its range, or shifts that it refuses.
+- No index, sum or contract can fail in any call. What can still stop one is listed under "What's checked at run time".
+
+**Marks**
+- A pixel is `masked`, `low_contrast`, `frames_disagree`, `residue` or `too_steep` exactly when your mask and your settings say so. Every other pixel is `measured` or `torn`.
+- It's `torn` exactly when unwrapping left it half a cycle or more from a neighbor. So measured neighbors are closer than that, and a pixel that isn't measured has no height, phase or island.
+- An island that some surface without such jumps could explain is never torn, and gets that surface's shape. If the phases show a surface with no step as large as `max_step`, every pixel that could be read is measured.
+
+**Unwrapping**
 - A measured pixel's unwrapped phase is the phase read from its own frames, plus a whole number of cycles.
-- A pixel is marked `masked` exactly when the mask says so. Changing the frames at masked pixels, or at low-contrast pixels that stay low in contrast, changes nothing in the map.
-- Two measured pixels have the same island exactly when a path of measured pixels joins them. `difference_nm` answers for just those pairs.
-- The unwrapped phases of measured neighbors are less than half a cycle apart, and a pixel that isn't measured has no height.
-- It fails only for a wrong size, or for shifts or settings that it refuses.
+- Each island starts at its most reliable pixel, and always goes on to the most reliable one beside those that are done, which follows its most reliable finished neighbor.
+- Changing the frames at masked pixels, or at low-contrast pixels that stay low in contrast, changes nothing in the map. Nor does changing them at `frames_disagree`, `residue` or `too_steep` pixels, as long as every pixel keeps its mark. This leaves out `torn` pixels, since a tear is found by unwrapping through it.
+
+**Islands and heights**
+- Two measured pixels have the same island exactly when a path of measured pixels joins them. The labels run from 1 to `island_count` with no gap, in the order of their first pixels.
+- `difference_nm` answers for just those pairs, with one's `height_nm` less the other's.
+- The tilt and the heights are, to the last bit, the least-squares formulas in leveling.stet, scaled by your `nm_per_cycle`. Those see only phase differences within an island, so raising one island's unwrapped phases changes no tilt, height or difference.
+- A difference is the unwrapped phases' difference in nanometers, less the reported tilt, to within 0.001 nm. That's for up to 100,000 pixels each way, phases within 65,536 cycles of 0, a tilt of up to a cycle a pixel, and an `nm_per_cycle` from 1 to 10,000.
 
 ## What's only tested
-- Reading a phase from four brightnesses, judging contrast and misfit, and which shifts and settings are refused.
-- That the most reliable pixels go first, which is compared with a slow, plain version.
-- Which pixels are marked as contradictions, and that a clean mirror has none and gets its true shape.
-- The tilt, that no height between islands affects it, and the heights in nanometers.
+- Fitting a cosine to four brightnesses and reading its phase, and so that real fringes give a mirror's true shape. All the frames are simulated.
+- Which shifts are refused, and which reason a refusal gives.
+- How reliability is scored, and how ties are broken after an island's first pixel. plain.tests compares the marks, islands and phases with a slow, plain version of `measure`.
+- That the least-squares formulas leave no mean and no slope, and give finite numbers.
 - The CSV, the picture, and the calls from C, at up to 12 megapixels. test/hosts.sh runs hosts/c/test.c and the demo.
 
-Indexes and sums that the compiler couldn't prove safe are checked at run time.
+## What's checked at run time
+Each of these ends the process, unless the call is made inside `fringes_TRY`.
+- That memory doesn't run out.
+- That what C passes is a value of its type, such as a map whose size matches its pixels. The library's own results always are.
+- That a pixel's angle is a number. `atan2` is proved never to be given a NaN, but the prover can't see inside it.
