@@ -69,16 +69,16 @@ The claims are on `measure` in fringes.stet, and in proved.stet. They start from
 
 **Calls**
 - `fringes_measure` always ends. It fails only for a wrong size, a setting outside its range, or shifts that it refuses.
-- No index, sum or contract can fail in any call. What can still stop one is listed under "What's checked at run time".
+- No index, sum or contract in the library's own code can fail, in any call. What can still stop one is listed under "What's checked at run time".
 
 **Marks**
 - A pixel is `masked`, `low_contrast`, `frames_disagree`, `residue` or `too_steep` exactly when your mask and your settings say so. Every other pixel is `measured` or `torn`.
 - It's `torn` exactly when unwrapping left it half a cycle or more from a neighbor. So measured neighbors are closer than that, and a pixel that isn't measured has no height, phase or island.
-- An island that some surface without such jumps could explain is never torn, and gets that surface's shape. If the phases show a surface with no step as large as `max_step`, every pixel that could be read is measured.
+- Take an island as it is before tears are marked. If some surface without such jumps has its phases, it isn't torn, and it gets that surface's shape. If the phases show a surface with no step as large as `max_step`, every pixel that could be read is measured.
 
 **Unwrapping**
 - A measured pixel's unwrapped phase is the phase read from its own frames, plus a whole number of cycles.
-- Each island starts at its most reliable pixel, and always goes on to the most reliable one beside those that are done, which follows its most reliable finished neighbor.
+- Each island, before tears are marked, starts at its most reliable pixel, and always goes on to the most reliable one beside those that are done, which follows its most reliable finished neighbor.
 - Changing the frames at masked pixels, or at low-contrast pixels that stay low in contrast, changes nothing in the map. Nor does changing them at `frames_disagree`, `residue` or `too_steep` pixels, as long as every pixel keeps its mark. This leaves out `torn` pixels, since a tear is found by unwrapping through it.
 
 **Islands and heights**
