@@ -1,6 +1,7 @@
 // Tests the built library through its C header.
 #include <stdio.h>
 #include <string.h>
+#include <time.h>
 #include "camera.h"
 
 #define EXPECT(condition) \
@@ -133,6 +134,22 @@ static void test_a_full_size_mirror_has_its_true_shape(void) {
   fringes_drop_HeightMap(&map);
 }
 
+// The whole profile has as long as the map took to make, which is thousands of times what it needs.
+static void test_a_profile_across_a_full_size_mirror_is_quick(void) {
+  clock_t start = clock();
+  fringes_HeightMap map = measure(WIDTH, HEIGHT, dish, 0);
+  clock_t deadline = clock() + (clock() - start);
+
+  int y = 1000;
+  for (int x = 0; x < WIDTH; x++) {
+    fringes_F64OrNone rise = fringes_HeightMap_difference_nm(&map, y * WIDTH + x, y * WIDTH + 2000);
+    EXPECT(clock() < deadline);
+    EXPECT(rise.is_some == !dish(x, y).is_masked);
+    if (rise.is_some) EXPECT(fabs(rise.value - 316.4 * (dish_cycles(x, y) - dish_cycles(2000, y))) < 0.1);
+  }
+  fringes_drop_HeightMap(&map);
+}
+
 // Rough enough to leave contradictions all over, but not to break the picture up.
 static Spot rough(int x, int y) {
   return (Spot){.cycles = 0.1 * (x + y) + 0.44 * rand() / RAND_MAX, .contrast = 0.9};
@@ -193,6 +210,7 @@ int main(void) {
   test_each_setting_reaches_the_library();
   test_mistakes_are_refused();
   test_a_full_size_mirror_has_its_true_shape();
+  test_a_profile_across_a_full_size_mirror_is_quick();
   test_a_full_size_rough_surface_has_no_jumps();
   test_a_full_size_stair_shows_both_slopes();
   test_six_million_islands_are_numbered_in_order();
