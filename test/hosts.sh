@@ -4,6 +4,14 @@ set -eu
 
 stet build --lib c fringes.stet -o dist/c
 
+# Every pixel that C passes in is tested on every call, however few of them the call reads. So only
+# a call that writes out the whole map, as text or bytes, may take it. Freeing one tests nothing.
+if grep -E '^static inline .*\(.*fringes_(HeightMap|PixelList|PixelSlice)\b' dist/c/fringes.h |
+  grep -vE '^static inline (fringes_Text |fringes_U8List |void fringes_drop_)'; then
+  echo "That call reads a whole map to give a small answer." >&2
+  exit 1
+fi
+
 compile() {
   cc -O2 -Wall -Wextra -Werror -iquote dist/c "hosts/c/$1.c" dist/c/libfringes.a -lm -o "dist/$1"
 }
