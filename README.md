@@ -42,7 +42,7 @@ out/fringes.h describes every setting and field. The defaults are for shifts of 
 | Call | What it gives |
 |-|-|
 | `fringes_measure` | The height map, or what was wrong with the arguments |
-| `fringes_HeightMap_difference_nm` | How far one pixel is above another, if they're on the same island |
+| `fringes_Pixel_difference_nm` | How far one pixel is above another of the same map, if they're on the same island |
 | `fringes_HeightMap_to_csv` | Lines of `x,y,mark,island,height_nm` |
 | `fringes_to_ppm` | A picture, in which masked pixels are black, faint ones gray, and contradictions red |
 

@@ -92,8 +92,9 @@ test "the caller's max_step decides what's too steep" {
 test "negating the shifts turns a hill into a valley" {
   hill = Bench(3, 1, (x, _) => if x == 1.0 { 0.25 } else { 0.0 })
   negated = Settings { shifts_degrees: [0.0, -90.0, -180.0, -270.0] }
-  expect hill.measure().difference_nm(1, 0) is some(up) and up.is_near(79.1, 1e-9)
-  expect hill.measure(negated).difference_nm(1, 0) is some(down) and down.is_near(-79.1, 1e-9)
+  (seen, flipped) = (hill.measure().pixels, hill.measure(negated).pixels)
+  expect seen[1].difference_nm(seen[0]) is some(up) and up.is_near(79.1, 1e-9)
+  expect flipped[1].difference_nm(flipped[0]) is some(down) and down.is_near(-79.1, 1e-9)
 }
 
 test "the mask and low contrast both cut a mirror into islands" {
@@ -302,7 +303,7 @@ test "any smooth mirror under any mask has its true shape, with nothing doubted"
     if pixel.mark is :masked { continue }
 
     first = map.pixels.find_where(other => other.island == pixel.island) else panic("it's in one")
-    rise = map.difference_nm(at, first) else panic("they share an island")
+    rise = pixel.difference_nm(map.pixels[first]) else panic("they share an island")
     removed = map.tilt_x_nm * F64(at % width - first % width)
       + map.tilt_y_nm * F64(at / width - first / width)
     expect (rise + removed).is_near(316.4 * (truth[at] - truth[first]), 0.02)

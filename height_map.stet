@@ -25,10 +25,20 @@ pub spec fn Pixel.is_blank(self) -> Bool {
   @height_nm.is_nan() and @island == 0 and @wrapped_phase == 0 and @unwrapped_phase == 0
 }
 
+// Returns how far a pixel is above another of the same map, in nanometers. There's no answer unless
+// both are measured, and on the same island.
+export fn Pixel.difference_nm(self, reference: Pixel) -> F64? {
+  claim if result is some(nm) { identical(nm, @height_nm - reference.height_nm) }
+
+  if @mark is not :measured or reference.mark is not :measured { return none }
+  if @island != reference.island { return none }
+  @height_nm - reference.height_nm
+}
+
 pub data HeightMap {
   width: Size,
   height: Size,
-  // Row by row from the top left.
+  // Row by row from the top left, so pixel (x, y) is number y * width + x.
   pixels: List<Pixel>,
   island_count: Size,
   // The tilt that was removed, in nanometers for each pixel to the right and for each pixel down.
@@ -111,23 +121,6 @@ pub spec fn HeightMap.is_level(self, nm_per_cycle: F64) -> Bool {
     and every at, pixel in @pixels {
       if pixel.mark is :measured { identical(pixel.height_nm, @relief().height(at) * scale) }
     }
-}
-
-// Returns how far one pixel is above another, in nanometers. Pixel (x, y) is number y * width + x.
-// There's no answer unless both are in the map, and measured, and on the same island.
-export fn HeightMap.difference_nm(self, pixel: Int, reference: Int) -> F64? {
-  claim if @has_true_islands() {
-    (result is not none) == are_joined(@grid(), @marks(), pixel, reference)
-  }
-
-  claim if result is some(nm) {
-    identical(nm, @pixels[pixel].height_nm - @pixels[reference].height_nm)
-  }
-
-  a = try @pixels.get(pixel)
-  b = try @pixels.get(reference)
-  if a.mark is not :measured or b.mark is not :measured or a.island != b.island { return none }
-  a.height_nm - b.height_nm
 }
 
 // Returns a heading, and then a line for each pixel. One that isn't measured has only its mark.

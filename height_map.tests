@@ -11,10 +11,10 @@ fn two_islands() -> HeightMap {
 }
 
 test "a difference is given only within an island" {
-  map = two_islands()
-  expect map.difference_nm(3, 0) == 2.5 and map.difference_nm(2, 2) == 0.0
-  (a, b) = each((0, 2), (0, 1), (1, 4), (4, 4), (0, 6), (-1, 0))
-  expect map.difference_nm(a, b) is none and map.difference_nm(b, a) is none
+  pixels = two_islands().pixels
+  expect pixels[3].difference_nm(pixels[0]) == 2.5 and pixels[2].difference_nm(pixels[2]) == 0.0
+  (a, b) = each((0, 2), (0, 1), (1, 4), (4, 4))
+  expect pixels[a].difference_nm(pixels[b]) is none and pixels[b].difference_nm(pixels[a]) is none
 }
 
 test "a CSV has every pixel, and no number for one that isn't measured" {

@@ -210,6 +210,13 @@ pub proof fn raising_an_island_changes_no_height(a: HeightMap, b: HeightMap, nm_
   prove identical(a.relief(), b.relief())
 }
 
+// Two pixels of one of `measure`'s maps have a height difference exactly when a path joins them.
+pub proof fn only_joined_pixels_have_a_difference(map: HeightMap, a: Int, b: Int) {
+  require map.has_true_islands(), 0 <= a < map.pixels.size, 0 <= b < map.pixels.size
+  claim (map.pixels[a].difference_nm(map.pixels[b]) is not none)
+    == are_joined(map.grid(), map.marks(), a, b)
+}
+
 // A height difference is the phase difference in nanometers, less the tilt that the map reports,
 // to within a picometer. Rounding grows with the numbers, so this is for a map of ordinary size.
 pub proof fn a_difference_is_the_phases_less_the_tilt(
@@ -219,7 +226,8 @@ pub proof fn a_difference_is_the_phases_less_the_tilt(
   b: Int,
 ) {
   require map.is_level(nm_per_cycle), is_ordinary(map, nm_per_cycle)
-  claim if map.difference_nm(a, b) is some(difference) {
+  require 0 <= a < map.pixels.size, 0 <= b < map.pixels.size
+  claim if map.pixels[a].difference_nm(map.pixels[b]) is some(difference) {
     (across, down) = (
       as_float(a % map.width) - as_float(b % map.width),
       as_float(a / map.width) - as_float(b / map.width),
@@ -229,7 +237,7 @@ pub proof fn a_difference_is_the_phases_less_the_tilt(
     (difference + map.tilt_x_nm * across + map.tilt_y_nm * down - rise).abs() <= 0.001
   }
 
-  if map.difference_nm(a, b) is not none {
+  if map.pixels[a].difference_nm(map.pixels[b]) is not none {
     (relief, island) = (map.relief(), map.pixels[a].island)
     relief_is_bounded(map, nm_per_cycle)
     mean_is_bounded(relief, a)

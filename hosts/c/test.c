@@ -43,10 +43,11 @@ static Spot ridges(int x, int y) {
 
 static void test_differences(void) {
   fringes_HeightMap map = measure(11, 1, ridges, 0);
-  EXPECT(map.island_count == 2 && isnan(map.pixels.data[5].height_nm));
-  fringes_F64OrNone within = fringes_HeightMap_difference_nm(&map, 8, 6);
+  fringes_Pixel *pixels = map.pixels.data;
+  EXPECT(map.island_count == 2 && isnan(pixels[5].height_nm));
+  fringes_F64OrNone within = fringes_Pixel_difference_nm(&pixels[8], &pixels[6]);
   EXPECT(within.is_some && fabs(within.value - 158.2) < 0.01);
-  EXPECT(!fringes_HeightMap_difference_nm(&map, 8, 0).is_some);
+  EXPECT(!fringes_Pixel_difference_nm(&pixels[8], &pixels[0]).is_some);
   fringes_drop_HeightMap(&map);
 }
 
@@ -141,8 +142,9 @@ static void test_a_profile_across_a_full_size_mirror_is_quick(void) {
   clock_t deadline = clock() + (clock() - start);
 
   int y = 1000;
+  fringes_Pixel *row = &map.pixels.data[y * WIDTH];
   for (int x = 0; x < WIDTH; x++) {
-    fringes_F64OrNone rise = fringes_HeightMap_difference_nm(&map, y * WIDTH + x, y * WIDTH + 2000);
+    fringes_F64OrNone rise = fringes_Pixel_difference_nm(&row[x], &row[2000]);
     EXPECT(clock() < deadline);
     EXPECT(rise.is_some == !dish(x, y).is_masked);
     if (rise.is_some) EXPECT(fabs(rise.value - 316.4 * (dish_cycles(x, y) - dish_cycles(2000, y))) < 0.1);
