@@ -90,6 +90,17 @@ test "a misfit of exactly max_misfit is allowed, at any phase" {
   expect read_with(samples, stricter).mark == :frames_disagree
 }
 
+// As floats, 0.07 * 100 is just over 7, and 0.29 * 100 is just under 29.
+test "a pixel is allowed at a limit that a float can't hold" {
+  expect read_with([107, 100, 93, 100], Settings { min_contrast: 0.07 }).mark == :measured
+  expect read_with([429, 271, 229, 271], Settings { max_misfit: 0.29 }).mark == :measured
+}
+
+test "a pixel is allowed at the default contrast when the shifts are thirds of a cycle" {
+  settings = Settings { shifts_degrees: [0.0, 120.0, 240.0, 360.0] }
+  expect read_with([132, 114, 114, 132], settings).mark == :measured
+}
+
 test "shifts are refused once they'd magnify noise about a hundred times" {
   expect Fitter.new([0.0, 7.0, 14.0, 21.0]) is not none
   expect Fitter.new([0.0, 5.0, 10.0, 15.0]) is none
