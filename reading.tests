@@ -1,4 +1,5 @@
 import math { tau }
+import random
 
 fn read_with(samples: [u16; 4], settings: Settings = Settings {}) -> Reading {
   fitter = Fitter.new(settings.shifts_degrees) else panic("the shifts are usable")
@@ -99,6 +100,49 @@ test "a pixel is allowed at a limit that a float can't hold" {
 test "a pixel is allowed at the default contrast when the shifts are thirds of a cycle" {
   settings = Settings { shifts_degrees: [0.0, 120.0, 240.0, 360.0] }
   expect read_with([132, 114, 114, 132], settings).mark == :measured
+}
+
+// Twice the cosine of a multiple of 60 or 90 degrees, which is a whole number.
+fn doubled_cosine(degrees: Int) -> Int {
+  (2.0 * F64(degrees).to_radians().cos()).round().to_int() else panic("it's from -2 to 2")
+}
+
+// The brightnesses are built from a known background, amplitude and misfit, with no rounding.
+test "any pixel passes limits that it just meets, and fails one that's a billionth stricter" (
+  seed: u32,
+) {
+  var rng = random.new(seed)
+  (spacing, first_shift) = (each(90, -90, 60, 120), rng.between(-360, 360))
+  (amplitude, angle) = (2 * rng.between(1, 10_000), spacing * rng.below(6))
+
+  // Only quarter cycles can miss their cosine by a whole number of counts.
+  misfit = if spacing.abs() == 90 { rng.between(1, amplitude / 2) } else { 0 }
+  background = amplitude + misfit + rng.below(5000)
+
+  var samples = [u16(0); 4], shifts_degrees = [0.0; 4]
+  for k in 0..4 {
+    fringe = amplitude / 2 * doubled_cosine(angle + k * spacing)
+    samples[k] = u16(background + fringe + if k % 2 == 0 { misfit } else { -misfit })
+    shifts_degrees[k] = F64(first_shift + k * spacing)
+  }
+
+  met = Settings {
+    shifts_degrees,
+    min_amplitude: F64(amplitude),
+    min_contrast: F64(amplitude) / F64(background),
+    max_misfit: F64(max(misfit, 1)) / F64(amplitude),
+  }
+
+  expect read_with(samples, met).mark == :measured
+
+  (min_amplitude, min_contrast) =
+    (met.min_amplitude * 1.000_000_001, met.min_contrast * 1.000_000_001)
+  expect read_with(samples, Settings { ..met, min_amplitude }).mark == :low_contrast
+  expect read_with(samples, Settings { ..met, min_contrast }).mark == :low_contrast
+  if misfit > 0 {
+    max_misfit = met.max_misfit * 0.999_999_999
+    expect read_with(samples, Settings { ..met, max_misfit }).mark == :frames_disagree
+  }
 }
 
 test "shifts are refused once they'd magnify noise about a hundred times" {
