@@ -22,7 +22,8 @@
 - Reliability falls with faint fringes and with bends in the phase, and beside an unusable pixel or the picture's edge. It has 256 levels, and of two pixels on one level, the one that was reached first goes first.
 - A pixel with several faults gets the first mark in README.md's table.
 - Every pixel of a contradiction is marked: all four of a residue, and both sides of a steep step or a tear. Steps are only judged between pixels that have no mark yet, so a steep step to a residue's corner marks nothing more.
-- A pixel that's exactly at `min_amplitude`, `min_contrast` or `max_misfit` passes. A step of exactly `max_step` is too steep.
+- A pixel that's exactly at `min_amplitude`, `min_contrast` or `max_misfit` passes, and so does one that misses by a trillionth of its amplitude, to allow for rounding.
+- A step of exactly `max_step` is too steep. Steps are taken between phases that have been rounded to 65,536ths of a cycle.
 - Islands are labeled after the tears are marked, so a tear that cuts one in two gives two labels.
 - If no island is more than one pixel wide, the tilt across is 0, and likewise down.
 - Shifts are refused if they're so alike that they'd magnify noise about a hundred times.

@@ -66,8 +66,8 @@ pub fn Fitter.new(shifts_degrees: [F64; 4]) -> Fitter? {
   if fitter.determinant() > min_spread * (fitter.xx + fitter.yy) { fitter } else { none }
 }
 
-// These are exact at each quarter of a cycle. Radians would leave 6e-17 in place of 0, and then a
-// pixel that's exactly at a limit would pass at some phases and not at others.
+// These are exact at each quarter of a cycle, where radians would leave 6e-17 in place of 0. So the
+// usual shifts give a fit with no rounding in it.
 fn cosine_and_sine(degrees: F64) -> (F64, F64) {
   angle = degrees.floor_mod(360.0).to_radians()
   if degrees.floor_mod(90.0) == 0.0 { return (angle.cos().round(), angle.sin().round()) }
@@ -93,17 +93,24 @@ pub fn Fitter.fit(self, samples: [u16; 4]) -> Cosine {
   Cosine { background, x, y, misfit: (squares / 4.0).sqrt() }
 }
 
+// The fit is rounded, and so is a limit such as 0.07. So that a pixel which exactly meets a limit
+// passes, it may miss by this fraction of its amplitude.
+const leeway = 1e-12
+
 pub fn has_contrast(cosine: Cosine, settings: Settings) -> Bool {
   amplitude = cosine.amplitude()
-  amplitude >= settings.min_amplitude and amplitude >= settings.min_contrast * cosine.background
+  amplitude >= settings.min_amplitude * (1.0 - leeway)
+    and amplitude >= settings.min_contrast * cosine.background * (1.0 - leeway)
 }
 
-// The mark that a pixel's own frames earn it. One that's exactly at a limit passes.
+// The mark that a pixel's own frames earn it. It may miss a limit by a trillionth of b.
 pub spec fn mark_for(cosine: Cosine, settings: Settings) -> Mark {
   b = (cosine.x * cosine.x + cosine.y * cosine.y).sqrt()
-  if not (b >= settings.min_amplitude and b >= settings.min_contrast * cosine.background) {
+  just_under = 1.0 - 1e-12
+  if not (b >= settings.min_amplitude * just_under
+      and b >= settings.min_contrast * cosine.background * just_under) {
     :low_contrast
-  } else if cosine.misfit > settings.max_misfit * b {
+  } else if cosine.misfit > (settings.max_misfit + 1e-12) * b {
     :frames_disagree
   } else {
     :measured
@@ -117,7 +124,9 @@ pub fn Reading.new(samples: [u16; 4], fitter: Fitter, settings: Settings) -> Rea
   if not has_contrast(cosine, settings) { return Reading { mark: :low_contrast } }
 
   amplitude = cosine.amplitude()
-  if cosine.misfit > settings.max_misfit * amplitude { return Reading { mark: :frames_disagree } }
+  if cosine.misfit > (settings.max_misfit + leeway) * amplitude {
+    return Reading { mark: :frames_disagree }
+  }
 
   // So the angle is a number, and `from_radians` won't panic. The prover can't see into `atan2`.
   prove not cosine.x.is_nan() and not cosine.y.is_nan()

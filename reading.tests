@@ -73,13 +73,13 @@ fn exact_samples(background: Int, scale: Int, misfit: Int = 0) -> [u16; 4] {
 test "an amplitude of exactly min_amplitude is enough" {
   samples = exact_samples(each(5, 17, 50), 1)
   expect read_with(samples, Settings { min_amplitude: 5.0 }).mark == :measured
-  expect read_with(samples, Settings { min_amplitude: (5.0).nextafter(6.0) }).mark == :low_contrast
+  expect read_with(samples, Settings { min_amplitude: 5.000_000_000_1 }).mark == :low_contrast
 }
 
 test "a contrast of exactly min_contrast is enough" {
   samples = exact_samples(160, 8)
   expect read_with(samples, Settings { min_contrast: 0.25 }).mark == :measured
-  expect read_with(samples, Settings { min_contrast: (0.25).nextafter(1.0) }).mark == :low_contrast
+  expect read_with(samples, Settings { min_contrast: 0.250_000_000_001 }).mark == :low_contrast
 }
 
 test "a misfit of exactly max_misfit is allowed, at any phase" {
@@ -87,7 +87,7 @@ test "a misfit of exactly max_misfit is allowed, at any phase" {
   shifts_degrees = each([0.0, 90.0, 180.0, 270.0], [360.0, -90.0, 540.0, -270.0])
   expect read_with(samples, Settings { shifts_degrees, max_misfit: 0.25 }).mark == :measured
 
-  stricter = Settings { shifts_degrees, max_misfit: (0.25).nextafter(0.0) }
+  stricter = Settings { shifts_degrees, max_misfit: 0.249_999_999_99 }
   expect read_with(samples, stricter).mark == :frames_disagree
 }
 
@@ -100,6 +100,13 @@ test "a pixel is allowed at a limit that a float can't hold" {
 test "a pixel is allowed at the default contrast when the shifts are thirds of a cycle" {
   settings = Settings { shifts_degrees: [0.0, 120.0, 240.0, 360.0] }
   expect read_with([132, 114, 114, 132], settings).mark == :measured
+}
+
+test "strong fringes are allowed a tiny max_misfit, wherever the shifts start" {
+  first = F64(each(0..90))
+  shifts_degrees = [first, first + 90.0, first + 180.0, first + 270.0]
+  settings = Settings { shifts_degrees, max_misfit: 0.000_05 }
+  expect read_with([50_001, 29_999, 10_001, 29_999], settings).mark == :measured
 }
 
 // Twice the cosine of a multiple of 60 or 90 degrees, which is a whole number.
@@ -140,7 +147,7 @@ test "any pixel passes limits that it just meets, and fails one that's a billion
   expect read_with(samples, Settings { ..met, min_amplitude }).mark == :low_contrast
   expect read_with(samples, Settings { ..met, min_contrast }).mark == :low_contrast
   if misfit > 0 {
-    max_misfit = met.max_misfit * 0.999_999_999
+    max_misfit = met.max_misfit - 1e-9
     expect read_with(samples, Settings { ..met, max_misfit }).mark == :frames_disagree
   }
 }
