@@ -4,7 +4,10 @@
 - **Which four shifts?** The spec only says that they're known. The caller names them, and the default is 0, 90, 180 and 270 degrees.
 - **Does a doubtful spot keep a height?** The spec says both "masking" and "marked". Here it has a mark that says why, and no height.
 - **Is tilt removed from each island, or from the mirror?** "Overall tilt" is taken as one slope for the whole mirror, so an island that leans against the others still shows it.
-- **May a torn pixel guide its neighbors?** The spec only rules out masked and low-contrast ones. A tear is found by unwrapping through it, so its pixels have guided others by the time they're marked.
+- **May a torn pixel guide its neighbors?** The spec only rules out masked and low-contrast ones. A tear is found by unwrapping through it, so its pixels have guided others by the time they're marked. That only decides where seams fall, since the phases alone fix the shape of each island that's left.
+- **Should a thin bridge join two islands?** Here any path of measured pixels does. So a few that agree by chance in a scratch or a noisy shadow can join its two sides, whole cycles out, often with nothing torn. Cutting thin bridges would stop that, but would also split a mirror at a real narrow neck.
+- **Should every island count toward the tilt?** Here they all do. One that lies beyond a `too_steep` band may have fringes too close to count, and it then skews the tilt, and so the heights on the good islands. Fitting just one island would spare the others, but the frames can't show which is good, so the caller would have to choose.
+- **Should an overexposed pixel be marked?** The library isn't told the camera's top count, so a clipped pixel is only marked if its frames disagree. A setting for that count would catch the rest.
 
 ## Rules that must always hold
 1. **Whole cycles.** Unwrapping changes a pixel's phase by a whole number of cycles, and nothing else.

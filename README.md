@@ -62,7 +62,12 @@ Each pixel has a mark, and only a `measured` one has a height. The others have N
 
 Measured pixels that are joined side by side form an island. **Heights are from the mean of their own island, so don't compare them between islands.**
 
-Agreement isn't truth. A cliff of a whole number of cycles looks flat, and an island on which the fringes are less than two pixels apart looks like a gentler slope, which also skews the tilt. A few pixels in a patch of noise can agree by chance, so distrust tiny islands. A `torn` seam says that a cycle goes missing somewhere around it, though not always just there.
+Agreement isn't truth, and a `measured` pixel can still be wrong:
+- A cliff of a whole number of cycles looks flat.
+- An island on which the fringes are less than two pixels apart looks like a gentler slope. It skews the tilt, and so the heights on every other island. Mask what lies beyond a `too_steep` band, and measure again.
+- A few pixels of noise can agree by chance. They may form a tiny island, or join the two sides of a scratch or a strut's shadow with the wrong number of cycles between them. Mask such bands, and set `min_amplitude` to a few times the camera's noise.
+- An overexposed pixel can be several nanometers out, or more, and have no mark.
+- A `torn` seam says that a cycle goes missing somewhere around it, though not always just there.
 
 ## What's proved
 The claims are on `measure` in fringes.stet, and in proved.stet. They start from the cosine that was fitted to each pixel, the phase read from it and the pixel's reliability, which are only tested.
@@ -72,7 +77,7 @@ The claims are on `measure` in fringes.stet, and in proved.stet. They start from
 - No index, sum or contract in the library's own code can fail, in any call. What can still stop one is listed under "What's checked at run time".
 
 **Marks**
-- A pixel is `masked`, `low_contrast`, `frames_disagree`, `residue` or `too_steep` exactly when your mask and your settings say so. Every other pixel is `measured` or `torn`.
+- A pixel is `masked`, `low_contrast`, `frames_disagree`, `residue` or `too_steep` exactly when your mask and your settings say so, with an allowance of a trillionth for rounding in the fit. Every other pixel is `measured` or `torn`.
 - It's `torn` exactly when unwrapping left it half a cycle or more from a neighbor. So measured neighbors are closer than that, and a pixel that isn't measured has no height, phase or island.
 - Take an island as it is before tears are marked. If some surface without such jumps has its phases, it isn't torn, and it gets that surface's shape. If the phases show a surface with no step as large as `max_step`, every pixel that could be read is measured.
 
@@ -83,12 +88,13 @@ The claims are on `measure` in fringes.stet, and in proved.stet. They start from
 
 **Islands and heights**
 - Two measured pixels have the same island exactly when a path of measured pixels joins them. The labels run from 1 to `island_count` with no gap, in the order of their first pixels.
-- `difference_nm` answers for just those pairs, with one's `height_nm` less the other's.
+- Given two pixels of one map, `difference_nm` answers for just those pairs, with one's `height_nm` less the other's.
 - The tilt and the heights are, to the last bit, the least-squares formulas in leveling.stet, scaled by your `nm_per_cycle`. Those see only phase differences within an island, so raising one island's unwrapped phases changes no tilt, height or difference.
 - A difference is the unwrapped phases' difference in nanometers, less the reported tilt, to within 0.001 nm. That's for up to 100,000 pixels each way, phases within 65,536 cycles of 0, a tilt of up to a cycle a pixel, and an `nm_per_cycle` from 1 to 10,000.
 
 ## What's only tested
 - Fitting a cosine to four brightnesses and reading its phase, and so that real fringes give a mirror's true shape. All the frames are simulated.
+- That the allowance for rounding lets a pixel pass a limit which it exactly meets.
 - Which shifts are refused, and which reason a refusal gives.
 - How reliability is scored, and how ties are broken after an island's first pixel. plain.tests compares the marks, islands and phases with a slow, plain version of `measure`.
 - That the least-squares formulas leave no mean and no slope, and give finite numbers.
