@@ -63,6 +63,11 @@ test "each setting is refused just outside its range, and accepted at its ends" 
   expect bench.measure(settings) succeeds
 }
 
+test "a cycle of more than a meter is refused" {
+  nm_per_cycle = each(1e308, 1_000_000_001.0, (1e9).nextafter(2e9))
+  expect Bench(40, 30, bowl).measure(Settings { nm_per_cycle }) fails :bad_setting
+}
+
 fn marks_of(row: [[u16; 4]], settings: Settings) -> List<Mark> {
   Bench.of_samples(row).measure(settings).pixels.map(pixel => pixel.mark)
 }
