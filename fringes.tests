@@ -195,6 +195,21 @@ test "noise never leaves a jump, or changes a phase by part of a cycle" (seed: u
   }
 }
 
+// The cycles run from the smallest float to the largest, and many are near the largest.
+test "any nm_per_cycle that's accepted gives finite tilts, heights and differences" (seed: u32) {
+  bench = each(noisy_bench(seed), Bench(40, 30, bowl))
+  nm_per_cycle = (2.0).pow(1023.9 - 2097.0 * random.new(seed).float().powi(each(1, 8)))
+  map = bench.measure(Settings { nm_per_cycle }) catch :bad_setting { return }
+  expect map.tilt_x_nm.is_finite() and map.tilt_y_nm.is_finite()
+
+  measured = map.pixels.filter(pixel => pixel.mark is :measured)
+  lowest = measured.min_by(pixel => pixel.height_nm) else return
+  for pixel in measured {
+    expect pixel.height_nm.is_finite()
+    if pixel.difference_nm(lowest) is some(nm) { expect nm.is_finite() }
+  }
+}
+
 test "a patch of noise doesn't spoil the bowl around it" (seed: u32) {
   var rng = random.new(seed), bench = Bench(20, 20, bowl)
   for y in 7..13 {
