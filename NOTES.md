@@ -31,5 +31,5 @@
 - If no island is more than one pixel wide, the tilt across is 0, and likewise down.
 - Shifts are refused if they're so alike that they'd magnify noise about a hundred times.
 - A picture of more than 2^46 pixels is refused as the wrong size.
-- `nm_per_cycle` has no upper limit, so one near the largest float can make heights infinite.
+- An `nm_per_cycle` above 1e9, which is a meter, is refused, so that no height is infinite.
 - The CSV rounds heights to three decimal places.

@@ -53,7 +53,7 @@ test "each setting is refused just outside its range, and accepted at its ends" 
 
   size = each(1e-300, 1e300)
   settings = Settings {
-    nm_per_cycle: size,
+    nm_per_cycle: each(1e-300, 1e9),
     min_contrast: each(0.0, 1.0),
     min_amplitude: size,
     max_misfit: size,

@@ -6,7 +6,7 @@ pub data Settings {
   // out as valleys, negate these.
   shifts_degrees: [F64; 4] = [0.0, 90.0, 180.0, 270.0],
   // The height of one cycle, which is half the wavelength for light that meets the mirror squarely.
-  // Above 0. The default is for a helium-neon laser.
+  // Above 0, and at most 1e9, which is a meter. The default is for a helium-neon laser.
   nm_per_cycle: F64 = 316.4,
   // A pixel has low contrast if b / a is below this. From 0 to 1.
   min_contrast: F64 = 0.1,
@@ -27,13 +27,13 @@ export fn default_settings() -> Settings { Settings {} }
 pub fn Settings.are_in_range(self) -> Bool {
   // The claims of `measure` call this, so the ranges that the header gives are stated here.
   claim result
-    == (0.0 < @nm_per_cycle < F64.infinity()
+    == (0.0 < @nm_per_cycle <= 1e9
       and 0.0 <= @min_contrast <= 1.0
       and 0.0 < @min_amplitude < F64.infinity()
       and 0.0 < @max_misfit < F64.infinity()
       and 0.0 < @max_step <= 0.5)
 
-  is_positive(@nm_per_cycle)
+  0.0 < @nm_per_cycle <= 1e9
     and 0.0 <= @min_contrast <= 1.0
     and is_positive(@min_amplitude)
     and is_positive(@max_misfit)

@@ -109,6 +109,25 @@ static void test_mistakes_are_refused(void) {
   free_capture(&capture);
 }
 
+static Spot hill(int x, int y) { return (Spot){.cycles = x == 1 ? 0.25 : y, .contrast = 0.5}; }
+
+static void test_a_cycle_is_at_most_a_meter(void) {
+  fringes_Capture capture = photograph(3, 1, hill, 0);
+  fringes_Settings settings = fringes_default_settings();
+  settings.nm_per_cycle = 1000000001;
+  expect_refusal(capture, settings, fringes_Problem_bad_setting);
+  settings.nm_per_cycle = 1e308;
+  expect_refusal(capture, settings, fringes_Problem_bad_setting);
+
+  settings.nm_per_cycle = 1e9;
+  fringes_HeightMapOrProblem result = fringes_measure(&capture, &settings);
+  EXPECT(result.kind == fringes_HeightMapOrProblem_ok);
+  const double heights[] = {-83333333.3, 166666666.7, -83333333.3};
+  for (int x = 0; x < 3; x++) EXPECT(fabs(result.ok.pixels.data[x].height_nm - heights[x]) < 0.1);
+  fringes_drop_HeightMap(&result.ok);
+  free_capture(&capture);
+}
+
 enum { WIDTH = 4000, HEIGHT = 3000 };
 
 // Some 600 fringes of tilt over a dish 30 cycles deep, with a hole in the middle.
@@ -211,6 +230,7 @@ int main(void) {
   test_csv();
   test_each_setting_reaches_the_library();
   test_mistakes_are_refused();
+  test_a_cycle_is_at_most_a_meter();
   test_a_full_size_mirror_has_its_true_shape();
   test_a_profile_across_a_full_size_mirror_is_quick();
   test_a_full_size_rough_surface_has_no_jumps();
