@@ -94,6 +94,12 @@ test "the caller's max_step decides what's too steep" {
   expect map.pixels.all(pixel => pixel.mark == mark)
 }
 
+test "a pixel whose bright fringe is clipped at 65,535 isn't measured" {
+  // The second is 43,000 + 38,000 cos(phase + shift) at 20 degrees, which reads as 24.
+  samples: [u16; 4] = each([65_535, 40_000, 14_465, 40_000], [65_535, 30_003, 7292, 55_997])
+  expect marks_of([samples], Settings {}) != [:measured]
+}
+
 test "negating the shifts turns a hill into a valley" {
   hill = Bench(3, 1, (x, _) => if x == 1.0 { 0.25 } else { 0.0 })
   negated = Settings { shifts_degrees: [0.0, -90.0, -180.0, -270.0] }
