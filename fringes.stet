@@ -103,6 +103,15 @@ export fn measure(capture: Capture, settings: Settings) -> HeightMap fails Probl
     }
   }
 
+  // No height comes from a brightness that the camera may have clipped.
+  claim if succeeds {
+    every at, pixel in result.pixels {
+      if pixel.mark is :measured {
+        every frame in capture.frames { frame[at] < settings.top_count }
+      }
+    }
+  }
+
   // Measured neighbors are less than half a cycle apart, and other pixels have no height.
   claim if succeeds { result.has_no_jumps() }
   claim if succeeds {

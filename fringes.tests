@@ -50,6 +50,9 @@ test "each setting is refused just outside its range, and accepted at its ends" 
   expect bench.measure(Settings { max_misfit: 0.0 }) fails :bad_setting
   expect bench.measure(Settings { max_step: 0.0 }) fails :bad_setting
   expect bench.measure(Settings { max_step: (0.5).nextafter(1.0) }) fails :bad_setting
+  for top_count in [-1, 0, 65_536] {
+    expect bench.measure(Settings { top_count }) fails :bad_setting
+  }
 
   size = each(1e-300, 1e300)
   settings = Settings {
@@ -58,6 +61,7 @@ test "each setting is refused just outside its range, and accepted at its ends" 
     min_amplitude: size,
     max_misfit: size,
     max_step: each(1e-300, 0.5),
+    top_count: each(1, 65_535),
   }
 
   expect bench.measure(settings) succeeds

@@ -18,6 +18,9 @@ pub data Settings {
   max_misfit: F64 = 0.25,
   // Neighbors are too steep if they're this many cycles apart, or more. Above 0, and at most 0.5.
   max_step: F64 = 0.4,
+  // The camera's highest count, such as 255 for 8 bits. A pixel is overexposed if it has this or
+  // more in any frame. From 1 to 65,535.
+  top_count: Int = 65_535,
 }
 
 // Returns settings for a helium-neon laser, and shifts of a quarter cycle each.
@@ -31,13 +34,15 @@ pub fn Settings.are_in_range(self) -> Bool {
       and 0.0 <= @min_contrast <= 1.0
       and 0.0 < @min_amplitude < F64.infinity()
       and 0.0 < @max_misfit < F64.infinity()
-      and 0.0 < @max_step <= 0.5)
+      and 0.0 < @max_step <= 0.5
+      and 1 <= @top_count <= 65_535)
 
   0.0 < @nm_per_cycle <= 1e9
     and 0.0 <= @min_contrast <= 1.0
     and is_positive(@min_amplitude)
     and is_positive(@max_misfit)
     and 0.0 < @max_step <= 0.5
+    and 1 <= @top_count <= 65_535
 }
 
 fn is_positive(number: F64) -> Bool { number.is_finite() and number > 0.0 }
