@@ -20,6 +20,7 @@ void report(int width, int height, const uint16_t *frames[4], const uint8_t *mas
 
   fringes_Settings settings = fringes_default_settings();
   settings.nm_per_cycle = 532.0 / 2;  // A green laser.
+  settings.top_count = 4095;          // A 12-bit camera.
 
   fringes_HeightMapOrProblem result = fringes_measure(&capture, &settings);
   if (result.kind == fringes_HeightMapOrProblem_failed) {
@@ -37,14 +38,14 @@ void report(int width, int height, const uint16_t *frames[4], const uint8_t *mas
 }
 ```
 
-out/fringes.h describes every setting and field. The defaults are for shifts of 0, 90, 180 and 270 degrees, and a helium-neon laser.
+out/fringes.h describes every setting and field. The defaults are for shifts of 0, 90, 180 and 270 degrees, a helium-neon laser and a 16-bit camera.
 
 | Call | What it gives |
 |-|-|
 | `fringes_measure` | The height map, or what was wrong with the arguments |
 | `fringes_Pixel_difference_nm` | How far one pixel is above another of the same map, if they're on the same island |
 | `fringes_HeightMap_to_csv` | Lines of `x,y,mark,island,height_nm` |
-| `fringes_to_ppm` | A picture, in which masked pixels are black, faint ones gray, and contradictions red |
+| `fringes_to_ppm` | A picture, in which masked pixels are black, overexposed ones magenta, faint ones gray, and contradictions red |
 
 A 12-megapixel capture takes 2 to 4 seconds on one core, and from 800 MB to 1 GB, counting the frames. Running out of memory ends the process, unless the call is made inside `fringes_TRY`.
 
@@ -54,6 +55,7 @@ Each pixel has a mark, and only a `measured` one has a height. The others have N
 | Mark | Meaning |
 |-|-|
 | `masked` | Your mask left it out |
+| `overexposed` | It has `top_count` or more in some frame, so turn down the light |
 | `low_contrast` | Its fringes are too faint |
 | `frames_disagree` | No cosine fits its four brightnesses, as after a glint or a vibration |
 | `residue` | The phase doesn't return to where it began around a square of four pixels |
@@ -66,7 +68,7 @@ Agreement isn't truth, and a `measured` pixel can still be wrong:
 - A cliff of a whole number of cycles looks flat.
 - An island on which the fringes are less than two pixels apart looks like a gentler slope. It skews the tilt, and so the heights on every other island. Mask what lies beyond a `too_steep` band, and measure again.
 - A few pixels of noise can agree by chance. They may form a tiny island, or join the two sides of a scratch or a strut's shadow with the wrong number of cycles between them. Mask such bands, and set `min_amplitude` to a few times the camera's noise.
-- An overexposed pixel can be several nanometers out, or more, and have no mark.
+- If `top_count` is above your camera's highest count, a clipped pixel can be several nanometers out, or more, and have no mark. So can one that's clipped at 0.
 - A `torn` seam says that a cycle goes missing somewhere around it, though not always just there.
 
 ## What's proved
@@ -77,14 +79,14 @@ The claims are on `measure` in fringes.stet, and in proved.stet. They start from
 - No index, sum or contract in the library's own code can fail, in any call. What can still stop one is listed under "What's checked at run time".
 
 **Marks**
-- A pixel is `masked`, `low_contrast`, `frames_disagree`, `residue` or `too_steep` exactly when your mask and your settings say so, with an allowance of a trillionth for rounding in the fit. Every other pixel is `measured` or `torn`.
+- A pixel is `masked`, `overexposed`, `low_contrast`, `frames_disagree`, `residue` or `too_steep` exactly when your mask and your settings say so, with an allowance of a trillionth for rounding in the fit. Every other pixel is `measured` or `torn`.
 - It's `torn` exactly when unwrapping left it half a cycle or more from a neighbor. So measured neighbors are closer than that, and a pixel that isn't measured has no height, phase or island.
 - Take an island as it is before tears are marked. If some surface without such jumps has its phases, it isn't torn, and it gets that surface's shape. If the phases show a surface with no step as large as `max_step`, every pixel that could be read is measured.
 
 **Unwrapping**
 - A measured pixel's unwrapped phase is the phase read from its own frames, plus a whole number of cycles.
 - Each island, before tears are marked, starts at its most reliable pixel, and always goes on to the most reliable one beside those that are done, which follows its most reliable finished neighbor.
-- Changing the frames at masked pixels, or at low-contrast pixels that stay low in contrast, changes nothing in the map. Nor does changing them at `frames_disagree`, `residue` or `too_steep` pixels, as long as every pixel keeps its mark. This leaves out `torn` pixels, since a tear is found by unwrapping through it.
+- Changing the frames at masked pixels, or at `overexposed` or `low_contrast` pixels that keep that mark, changes nothing in the map. Nor does changing them at `frames_disagree`, `residue` or `too_steep` pixels, as long as every pixel keeps its mark. This leaves out `torn` pixels, since a tear is found by unwrapping through it.
 
 **Islands and heights**
 - Two measured pixels have the same island exactly when a path of measured pixels joins them. The labels run from 1 to `island_count` with no gap, in the order of their first pixels.

@@ -42,6 +42,27 @@ pub fn Bench.of_samples(row: [[u16; 4]]) -> Bench {
   bench
 }
 
+// A picture from a character for each pixel, with " / " between its rows. A digit is a phase in
+// quarters of a cycle, `.` has no fringes, `*` reaches a count of 255, and `#` is masked.
+pub fn Bench.of_picture(picture: Str) -> Bench {
+  (cells, height) = (picture.replace(" / ", "").into_bytes(), picture.count("/") + 1)
+  row = Bench.of_samples(cells.map(cell => samples_of(cell)))
+  mask = cells.map(cell => u8(Int(cell != '#')))
+  Bench { ..row, width: cells.size / height, height, mask }
+}
+
+fn samples_of(cell: u8) -> [u16; 4] {
+  match cell {
+    '0' | '#' => [150, 100, 50, 100]
+    '1' => [100, 50, 100, 150]
+    '2' => [50, 100, 150, 100]
+    '3' => [100, 150, 100, 50]
+    '.' => [100, 100, 100, 100]
+    '*' => [255, 170, 85, 170]
+    else => panic("no pixel is drawn that way")
+  }
+}
+
 pub fn Bench.cover(edit self, is_covered: fn(Int, Int) -> Bool) {
   for pixel in 0..@mask.size {
     if is_covered(pixel % @width, pixel / @width) { @mask[pixel] = 0 }

@@ -1,3 +1,4 @@
+import arrays
 import math { tau }
 import random
 import ./bench { Bench }
@@ -98,10 +99,53 @@ test "the caller's max_step decides what's too steep" {
   expect map.pixels.all(pixel => pixel.mark == mark)
 }
 
-test "a pixel whose bright fringe is clipped at 65,535 isn't measured" {
+test "a pixel whose bright fringe is clipped at 65,535 is overexposed" {
   // The second is 43,000 + 38,000 cos(phase + shift) at 20 degrees, which reads as 24.
   samples: [u16; 4] = each([65_535, 40_000, 14_465, 40_000], [65_535, 30_003, 7292, 55_997])
-  expect marks_of([samples], Settings {}) != [:measured]
+  expect marks_of([samples], Settings {}) == [:overexposed]
+}
+
+const eight_bits = Settings { top_count: 255 }
+
+test "a pixel with top_count or more in any frame is overexposed, whatever else is wrong" {
+  samples: [u16; 4] = each(
+    [255, 170, 85, 170],
+    [170, 255, 170, 85],
+    [85, 170, 255, 170],
+    [170, 85, 170, 255],
+    [300, 200, 100, 200],
+    [255, 255, 255, 255],
+    [255, 20, 100, 20],
+  )
+
+  var bench = Bench.of_samples([samples])
+  map = bench.measure(eight_bits)
+  expect map.to_csv().lines()[1] == "0,0,overexposed,,"
+  expect picture.to_ppm(map).ends_with([255, 0, 255])
+
+  bench.mask = [0]
+  expect bench.measure(eight_bits).pixels[0].mark == :masked
+}
+
+test "a count of 0, or one below top_count, earns no mark" {
+  expect marks_of([[254, 170, 86, 170], [200, 100, 0, 100]], eight_bits) == [:measured, :measured]
+  expect marks_of([[255, 170, 85, 170]], Settings {}) == [:measured]
+}
+
+test "an overexposed pixel joins no islands" {
+  expect Bench.of_picture("0*0").measure(eight_bits).island_count == 2
+  expect Bench.of_picture("0*0").measure(Settings { top_count: 256 }).island_count == 1
+}
+
+test "an 8-bit camera with too much light leaves no wrong height" {
+  // A background of 170 and an amplitude of 150 pass 255 in some frame, at any phase.
+  (amplitude, mark) = each((150.0, Mark.overexposed), (80.0, Mark.measured))
+  row = List.filled_by(100, x => arrays.map([0.0, 0.25, 0.5, 0.75], shift => {
+    light = 170.0 + amplitude * (tau * (0.01 * F64(x) + shift)).cos()
+    u16(light.round().to_int_clamped(0, 255))
+  }))
+
+  expect marks_of(row, eight_bits).all(found => found == mark)
 }
 
 test "negating the shifts turns a hill into a valley" {
@@ -303,10 +347,16 @@ test "a seam is left where the fringes are weakest" {
 
 test "a glint in one frame marks just its own pixel" {
   // A glint that fills in a dark fringe leaves no contrast, and that's the reason which is given.
-  (amplitude, mark) = each((5000.0, Mark.frames_disagree), (30_000.0, Mark.low_contrast))
+  (amplitude, glint, mark) = each(
+    (5000.0, 65_534, Mark.frames_disagree),
+    (30_000.0, 65_534, Mark.low_contrast),
+    (5000.0, 65_535, Mark.overexposed),
+    (30_000.0, 65_535, Mark.overexposed),
+  )
+
   var bench = Bench(3, 3, (_, _) => 0.5)
   bench.expose(1, 1, 0.5, amplitude)
-  bench.frames[0][4] = 65_535
+  bench.frames[0][4] = u16(glint)
   for at, pixel in bench.measure().pixels {
     expect pixel.mark == if at == 4 { mark } else { :measured }
   }

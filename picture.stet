@@ -5,8 +5,8 @@ import ./height_map { HeightMap, Pixel }
 type Color = [u8; 3]
 
 // Returns a binary PPM file. Heights run from dark blue at the lowest, through green, to pale
-// yellow at the highest. Masked pixels are black, those with low contrast are gray, and
-// contradictions are red. Shades on different islands can't be compared.
+// yellow at the highest. Masked pixels are black, overexposed ones are magenta, those with low
+// contrast are gray, and contradictions are red. Shades on different islands can't be compared.
 export fn to_ppm(map: HeightMap) -> List<u8> {
   var lowest = F64.infinity(), highest = -F64.infinity()
   for pixel in map.pixels {
@@ -25,6 +25,7 @@ fn color_of(pixel: Pixel, lowest: F64, highest: F64) -> Color {
     :measured =>
       shade(if highest > lowest { (pixel.height_nm - lowest) / (highest - lowest) } else { 0.5 })
     :masked => [0, 0, 0]
+    :overexposed => [255, 0, 255]
     :low_contrast => [128, 128, 128]
     :frames_disagree | :residue | :too_steep | :torn => [255, 0, 0]
   }

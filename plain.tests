@@ -25,6 +25,8 @@ fn read_spots(bench: Bench, settings: Settings) -> List<Spot> {
     amplitude = (cosine.x * cosine.x + cosine.y * cosine.y).sqrt()
     mark: Mark = if bench.mask[at] == 0 {
       :masked
+    } else if max(max(a[at], b[at]), max(c[at], d[at])) >= settings.top_count {
+      :overexposed
     } else if amplitude < max(settings.min_amplitude, settings.min_contrast * cosine.background) {
       :low_contrast
     } else if cosine.misfit > settings.max_misfit * amplitude {
@@ -164,6 +166,7 @@ fn any_settings(edit rng: random.Rng) -> Settings {
     min_amplitude: 1.0 + 3000.0 * rng.float(),
     max_misfit: 0.01 + 0.3 * rng.float(),
     max_step: 0.5 - 0.2 * rng.float(),
+    top_count: if rng.chance(0.5) { 65_535 } else { rng.between(51_000, 56_000) },
   }
 }
 

@@ -10,13 +10,13 @@ import ./height_map { HeightMap, Phases }
 import ./islands { are_joined }
 import ./leveling { Relief, Spot, as_float }
 import ./phase
-import ./reading { Fitter, Mark, Reading, has_contrast }
+import ./reading { Fitter, Mark, Reading, has_contrast, is_overexposed }
 import ./reliability
 import ./route { Ground, Route, ground_of }
 import ./settings { Settings }
 
-// Masked and low-contrast pixels guide nothing: two captures that differ only at such pixels give
-// the very same map.
+// Masked, overexposed and low-contrast pixels guide nothing: two captures that differ only at
+// pixels which have the same one of those faults in both give the very same map.
 pub proof fn unusable_pixels_guide_nothing(
   a: Capture,
   b: Capture,
@@ -27,10 +27,14 @@ pub proof fn unusable_pixels_guide_nothing(
   require a.grid() is not none, b.grid() is not none, settings.are_in_range()
   require identical(Fitter.new(settings.shifts_degrees), some(fitter))
   require every pixel in 0..a.mask.size {
-    a.samples(pixel) == b.samples(pixel)
+    (in_a, in_b) = (a.samples(pixel), b.samples(pixel))
+    in_a == in_b
       or a.mask[pixel] == 0
-      or not (has_contrast(fitter.fit(a.samples(pixel)), settings)
-        or has_contrast(fitter.fit(b.samples(pixel)), settings))
+      or if is_overexposed(in_a, settings) or is_overexposed(in_b, settings) {
+        is_overexposed(in_a, settings) and is_overexposed(in_b, settings)
+      } else {
+        not (has_contrast(fitter.fit(in_a), settings) or has_contrast(fitter.fit(in_b), settings))
+      }
   }
 
   claim if measure(a, settings) returns from_a {

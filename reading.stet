@@ -3,7 +3,7 @@
 import ./phase { Wrapped }
 import ./settings { Settings }
 
-// Whether a pixel has a height, and if not, why.
+// Whether a pixel has a height, and if not, why. A new mark goes last, since C sees their numbers.
 pub type Mark =
   | measured
   // The caller's mask left it out.
@@ -18,6 +18,8 @@ pub type Mark =
   | too_steep
   // It and a neighbor were reached by routes that disagree about the whole cycles.
   | torn
+  // It reached the camera's top count in some frame, so its true brightness there is unknown.
+  | overexposed
 
 // All that later stages know of a pixel. One that can't be used keeps nothing of what the camera
 // saw there, so it has nothing to guide a neighbor with.
@@ -97,6 +99,10 @@ pub fn Fitter.fit(self, samples: [u16; 4]) -> Cosine {
 // passes, it may miss by this fraction of its amplitude.
 const leeway = 1e-12
 
+pub fn is_overexposed(samples: [u16; 4], settings: Settings) -> Bool {
+  samples.any(count => count >= settings.top_count)
+}
+
 pub fn has_contrast(cosine: Cosine, settings: Settings) -> Bool {
   amplitude = cosine.amplitude()
   amplitude >= settings.min_amplitude * (1.0 - leeway)
@@ -104,10 +110,12 @@ pub fn has_contrast(cosine: Cosine, settings: Settings) -> Bool {
 }
 
 // The mark that a pixel's own frames earn it. It may miss a limit by a trillionth of b.
-pub spec fn mark_for(cosine: Cosine, settings: Settings) -> Mark {
+pub spec fn mark_for(samples: [u16; 4], cosine: Cosine, settings: Settings) -> Mark {
   b = (cosine.x * cosine.x + cosine.y * cosine.y).sqrt()
   just_under = 1.0 - 1e-12
-  if not (b >= settings.min_amplitude * just_under
+  if any count in samples { count >= settings.top_count } {
+    :overexposed
+  } else if not (b >= settings.min_amplitude * just_under
       and b >= settings.min_contrast * cosine.background * just_under) {
     :low_contrast
   } else if cosine.misfit > (settings.max_misfit + 1e-12) * b {
@@ -118,7 +126,9 @@ pub spec fn mark_for(cosine: Cosine, settings: Settings) -> Mark {
 }
 
 pub fn Reading.new(samples: [u16; 4], fitter: Fitter, settings: Settings) -> Reading {
-  claim result.mark == mark_for(fitter.fit(samples), settings)
+  claim result.mark == mark_for(samples, fitter.fit(samples), settings)
+
+  if is_overexposed(samples, settings) { return Reading { mark: :overexposed } }
 
   cosine = fitter.fit(samples)
   if not has_contrast(cosine, settings) { return Reading { mark: :low_contrast } }

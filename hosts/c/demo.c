@@ -26,6 +26,7 @@ static bool save(const char *name, const void *data, size_t size) {
 int main(void) {
   fringes_Capture capture = photograph(SIZE, SIZE, mirror, 40);
   fringes_Settings settings = fringes_default_settings();
+  settings.top_count = 4095;  // The camera has 12 bits.
   fringes_HeightMapOrProblem result = fringes_measure(&capture, &settings);
   free_capture(&capture);
   if (result.kind == fringes_HeightMapOrProblem_failed) {

@@ -67,19 +67,21 @@ static void test_each_setting_reaches_the_library(void) {
   fringes_Capture capture = {.width = 2, .height = 1, .mask = {mask, 2}};
   for (int k = 0; k < 4; k++) capture.frames.data[k] = (fringes_U16Slice){frames[k], 2};
 
-  fringes_Settings settings[6];
-  for (int i = 0; i < 6; i++) settings[i] = fringes_default_settings();
+  fringes_Settings settings[7];
+  for (int i = 0; i < 7; i++) settings[i] = fringes_default_settings();
   settings[0].nm_per_cycle = 100;
   settings[1].shifts_degrees = (fringes_F64Array4){{0, -90, -180, -270}};
   settings[2].min_contrast = 0.5;
   settings[3].min_amplitude = 101;
   settings[4].max_misfit = 0.04;
   settings[5].max_step = 0.25;
-  const double tilts[] = {25, -79.1, 0, 0, 0, 0};
+  settings[6].top_count = 300;
+  const double tilts[] = {25, -79.1, 0, 0, 0, 0, 0};
   const fringes_Mark marks[] = {fringes_Mark_measured,     fringes_Mark_measured,        fringes_Mark_low_contrast,
-                                fringes_Mark_low_contrast, fringes_Mark_frames_disagree, fringes_Mark_too_steep};
+                                fringes_Mark_low_contrast, fringes_Mark_frames_disagree, fringes_Mark_too_steep,
+                                fringes_Mark_overexposed};
 
-  for (int i = 0; i < 6; i++) {
+  for (int i = 0; i < 7; i++) {
     fringes_HeightMapOrProblem result = fringes_measure(&capture, &settings[i]);
     EXPECT(result.kind == fringes_HeightMapOrProblem_ok);
     EXPECT(result.ok.pixels.data[0].mark == marks[i] && result.ok.tilt_x_nm == tilts[i]);
@@ -106,6 +108,13 @@ static void test_mistakes_are_refused(void) {
   expect_refusal((fringes_Capture){0}, settings, fringes_Problem_wrong_size);
   expect_refusal(capture, in_radians, fringes_Problem_bad_shifts);
   expect_refusal(capture, in_percent, fringes_Problem_bad_setting);
+
+  const int64_t top_counts[] = {0, -1, 65536};
+  for (int i = 0; i < 3; i++) {
+    fringes_Settings bad = settings;
+    bad.top_count = top_counts[i];
+    expect_refusal(capture, bad, fringes_Problem_bad_setting);
+  }
   free_capture(&capture);
 }
 
