@@ -51,6 +51,10 @@ test "each setting is refused just outside its range, and accepted at its ends" 
   expect bench.measure(Settings { max_misfit: 0.0 }) fails :bad_setting
   expect bench.measure(Settings { max_step: 0.0 }) fails :bad_setting
   expect bench.measure(Settings { max_step: (0.5).nextafter(1.0) }) fails :bad_setting
+  for min_width in [-1, 0] {
+    expect bench.measure(Settings { min_width }) fails :bad_setting
+  }
+
   for top_count in [-1, 0, 65_536] {
     expect bench.measure(Settings { top_count }) fails :bad_setting
   }
@@ -63,6 +67,7 @@ test "each setting is refused just outside its range, and accepted at its ends" 
     max_misfit: size,
     max_step: each(1e-300, 0.5),
     top_count: each(1, 65_535),
+    min_width: each(1, Int.max_value()),
   }
 
   expect bench.measure(settings) succeeds
@@ -164,6 +169,21 @@ test "the mask and low contrast both cut a mirror into islands" {
   map = bench.measure()
   expect map.island_count == 3
   expect map.pixels.map(pixel => pixel.island) == [1, 0, 2, 0, 3, 1, 0, 2, 0, 3]
+}
+
+const chance_bridge = "000...000 / 000123000 / 000...000"
+
+test "with a min_width of 1, a chance bridge leaves a flat's sides a cycle apart" {
+  map = Bench.of_picture(chance_bridge).measure()
+  expect map.island_count == 1 and map.tilt_x_nm.is_near(49.44, 0.005)
+  expect map.pixels[8].unwrapped_phase - map.pixels[0].unwrapped_phase == 65_536
+}
+
+test "a larger min_width cuts a chance bridge" {
+  map = Bench.of_picture(chance_bridge).measure(Settings { min_width: each(2, 3) })
+  expect map.island_count == 2 and map.tilt_x_nm == 0.0 and map.tilt_y_nm == 0.0
+  expect map.pixels.all(pixel => pixel.mark is not :measured or pixel.height_nm == 0.0)
+  expect map.pixels[8].difference_nm(map.pixels[0]) is none
 }
 
 fn bowl(x: F64, y: F64) -> F64 { 0.004 * (x * x + y * y) - 0.2 * x + 0.05 * y }

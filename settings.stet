@@ -21,6 +21,9 @@ pub data Settings {
   // The camera's highest count, such as 255 for 8 bits. A pixel is overexposed if it has this or
   // more in any frame. From 1 to 65,535.
   top_count: Int = 65_535,
+  // A pixel is too narrow unless it lies in a square of this many pixels each way, in which none
+  // has a mark. That cuts the thin bridges that noise makes, and real necks too. 1 or more.
+  min_width: Int = 1,
 }
 
 // Returns settings for a helium-neon laser, and shifts of a quarter cycle each.
@@ -35,7 +38,8 @@ pub fn Settings.are_in_range(self) -> Bool {
       and 0.0 < @min_amplitude < F64.infinity()
       and 0.0 < @max_misfit < F64.infinity()
       and 0.0 < @max_step <= 0.5
-      and 1 <= @top_count <= 65_535)
+      and 1 <= @top_count <= 65_535
+      and @min_width >= 1)
 
   0.0 < @nm_per_cycle <= 1e9
     and 0.0 <= @min_contrast <= 1.0
@@ -43,6 +47,7 @@ pub fn Settings.are_in_range(self) -> Bool {
     and is_positive(@max_misfit)
     and 0.0 < @max_step <= 0.5
     and 1 <= @top_count <= 65_535
+    and @min_width >= 1
 }
 
 fn is_positive(number: F64) -> Bool { number.is_finite() and number > 0.0 }

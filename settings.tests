@@ -7,5 +7,6 @@ test "the defaults stay as they are, since a lab that relies on one never names 
     max_misfit: 0.25,
     max_step: 0.4,
     top_count: 65_535,
+    min_width: 1,
   }
 }
