@@ -113,6 +113,9 @@ export fn measure(capture: Capture, settings: Settings) -> HeightMap fails Probl
     }
   }
 
+  // No cycles are counted across a bridge that's thinner than the caller allows.
+  claim if succeeds { result.has_no_narrows(settings.min_width) }
+
   // Measured neighbors are less than half a cycle apart, and other pixels have no height.
   claim if succeeds { result.has_no_jumps() }
   claim if succeeds {

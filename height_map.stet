@@ -4,6 +4,7 @@ import ./contradictions { is_torn }
 import ./grid { Grid, max_pixels }
 import ./islands { are_joined }
 import ./leveling { Relief, relief_of }
+import ./narrows { is_narrow }
 import ./phase { Wrapped }
 import ./reading { Mark }
 import ./route { Ground }
@@ -59,6 +60,12 @@ pub spec fn HeightMap.has_no_jumps(self) -> Bool {
 }
 
 pub spec fn HeightMap.marks(self) -> [Mark] { @pixels.map(pixel => pixel.mark) }
+
+// Whether each pixel that was unwrapped lies in a square of them, of this many pixels each way.
+pub spec fn HeightMap.has_no_narrows(self, min_width: Int) -> Bool {
+  before_tears = @marks().map(mark => if mark is :torn { Mark.measured } else { mark })
+  every at in 0..@pixels.size { not is_narrow(@grid(), before_tears, min_width, at) }
+}
 
 // Whether just the measured pixels have labels, and two share one exactly when a path joins them.
 pub spec fn HeightMap.has_true_islands(self) -> Bool {
