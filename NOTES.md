@@ -5,17 +5,16 @@
 - **Does a doubtful spot keep a height?** The spec says both "masking" and "marked". Here it has a mark that says why, and no height.
 - **Is tilt removed from each island, or from the mirror?** "Overall tilt" is taken as one slope for the whole mirror, so an island that leans against the others still shows it.
 - **May a torn pixel guide its neighbors?** The spec only rules out masked and low-contrast ones. A tear is found by unwrapping through it, so its pixels have guided others by the time they're marked. That only decides where seams fall, since the phases alone fix the shape of each island that's left.
-- **Should a thin bridge join two islands?** Here any path of measured pixels does. So a few that agree by chance in a scratch or a noisy shadow can join its two sides, whole cycles out, often with nothing torn. Cutting thin bridges would stop that, but would also split a mirror at a real narrow neck.
 - **Should every island count toward the tilt?** Here they all do. One that lies beyond a `too_steep` band may have fringes too close to count, and it then skews the tilt, and so the heights on the good islands. Fitting just one island would spare the others, but the frames can't show which is good, so the caller would have to choose.
 
 ## Rules that must always hold
 1. **Whole cycles.** Unwrapping changes a pixel's phase by a whole number of cycles, and nothing else.
-2. **No guidance from bad pixels.** What the camera saw at a masked, overexposed or low-contrast pixel has no effect on any other pixel. One that's marked `frames_disagree`, `residue` or `too_steep` guides nothing either.
+2. **No guidance from bad pixels.** What the camera saw at a masked, overexposed or low-contrast pixel has no effect on any other pixel. One that's marked `frames_disagree`, `residue`, `too_steep` or `too_narrow` guides nothing either. None of these joins two islands or enters the tilt.
 3. **Separate islands.** Two pixels have the same label exactly when a path of measured pixels joins them. Labels run from 1 without a gap, in the order of their first pixels.
 4. **No height across a gap.** No height difference is given between islands, and the tilt doesn't depend on one.
 5. **No hidden contradiction.** Measured neighbors are less than half a cycle apart, so every route between two pixels gives the same height difference. A pixel where that can't be done is marked, and has no height.
 6. **Clearest first.** Unwrapping starts at each island's most reliable pixel, and always goes on to the most reliable one that it can reach.
-7. **A good mirror comes back whole.** Clean fringes give the mirror's true shape, less its tilt, with nothing marked as doubtful.
+7. **A good mirror comes back whole.** Clean fringes give the mirror's true shape, less its tilt, with nothing marked as doubtful but what's narrower than `min_width`.
 8. **No mark without its reason.** The caller's settings decide the marks, and a pixel that earns none is measured.
 9. **No input ends the caller's program,** short of running it out of memory or breaking the header's rules.
 
@@ -27,6 +26,8 @@
 - A pixel that's exactly at `min_amplitude`, `min_contrast` or `max_misfit` passes, and so does one that misses by a trillionth of its amplitude, to allow for rounding.
 - `top_count` is from 1 to 65,535. A count of 0 earns no mark.
 - A step of exactly `max_step` is too steep. Steps are taken between phases that have been rounded to 65,536ths of a cycle.
+- `min_width` is 1 or more. One that's too large for the picture isn't an error, and leaves no island.
+- Width is judged once, after residues and steep steps and before unwrapping, so a tear makes nothing `too_narrow`. Two squares that only touch along part of a side are still one island.
 - Islands are labeled after the tears are marked, so a tear that cuts one in two gives two labels.
 - If no island is more than one pixel wide, the tilt across is 0, and likewise down.
 - Shifts are refused if they're so alike that they'd magnify noise about a hundred times.

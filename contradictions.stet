@@ -2,8 +2,10 @@
 // fault, so all of those involved are marked.
 
 import ./grid { Grid }
+import ./narrows { mark_narrows, with_narrows }
 import ./phase { Wrapped, cycle, half_cycle, step }
 import ./reading { Mark, Reading }
+import ./settings { Settings }
 
 // Whether four measured pixels form a square with this top left corner, and the far corner gets a
 // different phase by its two routes.
@@ -58,30 +60,43 @@ pub spec fn is_torn(grid: Grid, marks: [Mark], unwrapped: [Int], a: Int) -> Bool
   }
 }
 
-// The mark that a pixel has when unwrapping begins.
-pub spec fn screened_mark(grid: Grid, readings: [Reading], max_step: F64, pixel: Int) -> Mark {
-  require 0 <= pixel < readings.size
-  claim result == readings[pixel].mark
-    or (readings[pixel].mark is :measured and result is :residue | :too_steep)
-
+// The marks once the residues have theirs, and then the steep steps.
+pub spec fn with_contradictions(grid: Grid, readings: [Reading], max_step: F64) -> [Mark] {
   wrapped = readings.map(reading => reading.phase)
   marks = with_residues(grid, readings.map(reading => reading.mark), wrapped)
-  if is_steep(grid, marks, wrapped, max_step, pixel) { :too_steep } else { marks[pixel] }
+  range_list(0, marks.size).map(pixel => {
+    if is_steep(grid, marks, wrapped, max_step, pixel) { :too_steep } else { marks[pixel] }
+  })
 }
 
-// Marks the residues, and then the steep steps among the other pixels. A pixel that gets a mark
-// loses its phase and amplitude, so no later stage can be guided by them.
-pub fn screen(grid: Grid, take readings: List<Reading>, max_step: F64) -> List<Reading> {
-  require readings.size == grid.size()
+// The mark that a pixel has when unwrapping begins.
+pub spec fn screened_mark(grid: Grid, readings: [Reading], settings: Settings, pixel: Int) -> Mark {
+  require 0 <= pixel < readings.size
+  claim result == readings[pixel].mark
+    or (readings[pixel].mark is :measured and result is :residue | :too_steep | :too_narrow)
+
+  with_narrows(
+    grid,
+    with_contradictions(grid, readings, settings.max_step),
+    settings.min_width,
+  )[pixel]
+}
+
+// Marks the residues, then the steep steps among the other pixels, and then what's left too narrow.
+// A pixel that gets a mark loses its phase and amplitude, so no later stage can be guided by them.
+pub fn screen(grid: Grid, take readings: List<Reading>, settings: Settings) -> List<Reading> {
+  require readings.size == grid.size(), settings.min_width >= 1
   claim result.size == readings.size
   claim every pixel, reading in result {
-    mark = screened_mark(grid, readings, max_step, pixel)
+    mark = screened_mark(grid, readings, settings, pixel)
     identical(reading, if mark is :measured { readings[pixel] } else { Reading { mark } })
   }
 
   wrapped = readings.map(reading => reading.phase)
   without_residues = mark_residues(grid, readings.map(reading => reading.mark), wrapped)
-  for pixel, mark in mark_steep(grid, without_residues, wrapped, max_step) {
+  without_steps = mark_steep(grid, without_residues, wrapped, settings.max_step)
+  prove without_steps == with_contradictions(grid, readings, settings.max_step)
+  for pixel, mark in mark_narrows(grid, without_steps, settings.min_width) {
     if mark is not :measured { readings[pixel] = Reading { mark } }
   }
 

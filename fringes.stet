@@ -4,11 +4,12 @@
 must only panic explicitly
 
 import ./capture { Capture }
-import ./contradictions { mark_tears, screen, screened_mark }
+import ./contradictions { mark_tears, screen, screened_mark, with_contradictions }
 import ./grid { Grid }
 import ./height_map { HeightMap, Phases, Pixel }
 import ./islands
 import ./leveling
+import ./narrows { with_narrows }
 import ./phase { Wrapped, cycle }
 import ./picture
 import ./reading { Fitter, Mark, Reading, mark_for }
@@ -69,11 +70,11 @@ export fn measure(capture: Capture, settings: Settings) -> HeightMap fails Probl
     }
   }
 
-  // The same goes for residues and steep steps. Every pixel that's left is measured, or else torn.
+  // The same goes for residues, steep steps and narrow places. The rest are measured, or else torn.
   claim if succeeds and Fitter.new(settings.shifts_degrees) is some(fitter) {
     if capture.readings(fitter, settings) returns readings {
       every at, pixel in result.pixels {
-        screened_mark(result.grid(), readings, settings.max_step, at)
+        screened_mark(result.grid(), readings, settings, at)
           == if pixel.mark is :torn { :measured } else { pixel.mark }
       }
     }
@@ -81,11 +82,7 @@ export fn measure(capture: Capture, settings: Settings) -> HeightMap fails Probl
 
   // Those pixels are unwrapped clearest first, and are torn exactly where that leaves a jump.
   claim if succeeds and Fitter.new(settings.shifts_degrees) is some(fitter) {
-    if screen(
-      result.grid(),
-      capture.readings(fitter, settings),
-      settings.max_step,
-    ) returns screened {
+    if screen(result.grid(), capture.readings(fitter, settings), settings) returns screened {
       if reliability.rank(result.grid(), screened) returns levels {
         result.is_unwrapped_from(ground_of(result.grid(), screened, levels))
       }
@@ -116,6 +113,11 @@ export fn measure(capture: Capture, settings: Settings) -> HeightMap fails Probl
   // No cycles are counted across a bridge that's thinner than the caller allows.
   claim if succeeds { result.has_no_narrows(settings.min_width) }
 
+  // The default `min_width` costs no pixel its height.
+  claim if succeeds and settings.min_width == 1 {
+    every pixel in result.pixels { pixel.mark is not :too_narrow }
+  }
+
   // Measured neighbors are less than half a cycle apart, and other pixels have no height.
   claim if succeeds { result.has_no_jumps() }
   claim if succeeds {
@@ -135,8 +137,13 @@ export fn measure(capture: Capture, settings: Settings) -> HeightMap fails Probl
   fitter = Fitter.new(settings.shifts_degrees) else fail :bad_shifts
   if not settings.are_in_range() { fail :bad_setting }
 
-  screened = screen(grid, capture.readings(fitter, settings), settings.max_step)
-  map_of(grid, screened, settings.nm_per_cycle)
+  readings = capture.readings(fitter, settings)
+  spec marks = with_contradictions(grid, readings, settings.max_step)
+  map = map_of(grid, screen(grid, readings, settings), settings.nm_per_cycle)
+  prove map.marks_before_tears() == with_narrows(grid, marks, settings.min_width)
+  proof narrows.one_pass_is_enough(grid, marks, settings.min_width)
+  proof narrows.nothing_is_narrower_than_one(grid, marks)
+  map
 }
 
 // Unwraps the pixels that passed the screening, marks the tears, and levels what's left.

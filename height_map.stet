@@ -61,10 +61,13 @@ pub spec fn HeightMap.has_no_jumps(self) -> Bool {
 
 pub spec fn HeightMap.marks(self) -> [Mark] { @pixels.map(pixel => pixel.mark) }
 
+pub spec fn HeightMap.marks_before_tears(self) -> [Mark] {
+  @pixels.map(pixel => if pixel.mark is :torn { Mark.measured } else { pixel.mark })
+}
+
 // Whether each pixel that was unwrapped lies in a square of them, of this many pixels each way.
 pub spec fn HeightMap.has_no_narrows(self, min_width: Int) -> Bool {
-  before_tears = @marks().map(mark => if mark is :torn { Mark.measured } else { mark })
-  every at in 0..@pixels.size { not is_narrow(@grid(), before_tears, min_width, at) }
+  every at in 0..@pixels.size { not is_narrow(@grid(), @marks_before_tears(), min_width, at) }
 }
 
 // Whether just the measured pixels have labels, and two share one exactly when a path joins them.

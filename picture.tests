@@ -16,7 +16,7 @@ test "heights span the scale, and unusable pixels don't stretch it" {
 
 test "a flat map has the middle shade" { expect drawn([at_height(0.0)]).ends_with(middle) }
 
-test "each contradiction is red" {
-  mark = each(Mark.frames_disagree, :residue, :too_steep, :torn)
+test "each contradiction is red, and so is a narrow place" {
+  mark = each(Mark.frames_disagree, :residue, :too_steep, :too_narrow, :torn)
   expect drawn([Pixel { mark }]).ends_with([255, 0, 0])
 }

@@ -73,6 +73,14 @@ fn residues(spots: [Spot]) -> List<Int> {
   corners
 }
 
+// Returns the pixels of each square that's inside the picture, and has no mark.
+fn in_squares(spots: [Spot], side: Int) -> List<Int> {
+  measured(spots).flat_map(corner => {
+    square = List.filled_by(side * side, k => beside(spots, corner, k % side, k / side))
+    if square.has(none) { [] } else { square.filter_map(at => at) }
+  })
+}
+
 fn reliability(spots: [Spot], at: Int) -> Int {
   bends = [(1, 0), (0, 1)].sum(((right, down)) => {
     before = beside(spots, at, -right, -down) else return 8192
@@ -123,6 +131,11 @@ fn plain_measure(bench: Bench, settings: Settings) -> List<Spot> {
 
   for at in steep { spots[at].mark = :too_steep }
 
+  wide = in_squares(spots, settings.min_width)
+  for at in measured(spots) {
+    if not wide.has(at) { spots[at].mark = :too_narrow }
+  }
+
   unwrap_spots(edit spots)
   torn = measured(spots).filter(a => {
     neighbors(spots, a).any(b => (spots[a].unwrapped - spots[b].unwrapped).abs() >= 32_768)
@@ -159,7 +172,7 @@ fn troubled_bench(edit rng: random.Rng) -> Bench {
   bench
 }
 
-fn any_settings(edit rng: random.Rng) -> Settings {
+fn any_settings(edit rng: random.Rng, min_width: Int) -> Settings {
   Settings {
     nm_per_cycle: 200.0 + 200.0 * rng.float(),
     min_contrast: 0.1 * rng.float(),
@@ -167,13 +180,14 @@ fn any_settings(edit rng: random.Rng) -> Settings {
     max_misfit: 0.01 + 0.3 * rng.float(),
     max_step: 0.5 - 0.2 * rng.float(),
     top_count: if rng.chance(0.5) { 65_535 } else { rng.between(51_000, 56_000) },
+    min_width,
   }
 }
 
 // Returns the marks that the map had.
-fn compare_with_plain(seed: u32) -> List<Mark> {
+fn compare_with_plain(seed: u32, min_width: Int) -> List<Mark> {
   var rng = random.new(seed)
-  (bench, settings) = (troubled_bench(edit rng), any_settings(edit rng))
+  (bench, settings) = (troubled_bench(edit rng), any_settings(edit rng, min_width))
   (map, spots) = (bench.measure(settings), plain_measure(bench, settings))
   expect map.island_count == (spots.map(spot => spot.island).max() else 0)
   for at, pixel in map.pixels {
@@ -187,18 +201,21 @@ fn compare_with_plain(seed: u32) -> List<Mark> {
 }
 
 test "any capture and settings give the plain version's marks, islands and phases" (seed: u32) {
-  _ = compare_with_plain(seed)
+  _ = compare_with_plain(seed, min_width: each(1..=4))
 }
 
 test "so do 200 fixed ones, in which every mark is common" {
-  marks = List.filled_by(200, seed => compare_with_plain(u32(seed)))
+  marks = List.filled_by(200, seed => {
+    compare_with_plain(u32(seed), min_width: 1) + compare_with_plain(u32(seed), min_width: 2)
+  })
+
   for mark in Mark.all { expect marks.count(seen => seen.has(mark)) >= 20 }
 }
 
 // Torn pixels are left in, since they're only found by unwrapping through them.
 test "masking the pixels that were doubted before unwrapping changes no other pixel" (seed: u32) {
   var rng = random.new(seed), bench = troubled_bench(edit rng)
-  settings = any_settings(edit rng)
+  settings = any_settings(edit rng, min_width: each(1..=3))
   var expected = bench.measure(settings)
   for at, edit pixel in expected.pixels {
     if pixel.mark is :measured | :torn { continue }

@@ -3,12 +3,13 @@
 part proofs/proved
 
 import ./capture { Capture }
-import ./contradictions { screen, screened_mark }
+import ./contradictions { screen, with_contradictions }
 import ./fringes { measure }
 import ./grid { Grid }
 import ./height_map { HeightMap, Phases }
 import ./islands { are_joined }
 import ./leveling { Relief, Spot, as_float }
+import ./narrows { with_narrows }
 import ./phase
 import ./reading { Fitter, Mark, Reading, has_contrast, is_overexposed }
 import ./reliability
@@ -64,8 +65,8 @@ pub proof fn doubted_pixels_guide_nothing(
 
   spec grid = Grid { width: a.width, height: a.height }
   prove if measure(a, settings) returns from_a and measure(b, settings) returns from_b {
-    if screen(grid, a.readings(fitter, settings), settings.max_step) returns left_a {
-      if screen(grid, b.readings(fitter, settings), settings.max_step) returns left_b {
+    if screen(grid, a.readings(fitter, settings), settings) returns left_a {
+      if screen(grid, b.readings(fitter, settings), settings) returns left_b {
         if are_alike(a, b, from_a, from_b) { identical(left_a, left_b) }
       }
     }
@@ -82,7 +83,8 @@ spec fn are_alike(a: Capture, b: Capture, from_a: HeightMap, from_b: HeightMap) 
 }
 
 // If the pixels that can be read show a surface on which no step reaches `max_step`, then every one
-// of them is measured, and each island has that surface's shape.
+// of them that lies in a square of them, `min_width` each way, is measured. The others are too
+// narrow, and each island has that surface's shape.
 pub proof fn a_good_mirror_comes_back_whole(
   capture: Capture,
   settings: Settings,
@@ -94,19 +96,23 @@ pub proof fn a_good_mirror_comes_back_whole(
   claim if measure(capture, settings) returns map
       and capture.readings(fitter, settings) returns readings {
     if is_gentle(surface, map.grid(), readings, settings.max_step) {
-      is_true_to(map, readings, surface)
+      marks = readings.map(reading => reading.mark)
+      is_true_to(map, with_narrows(map.grid(), marks, settings.min_width), surface)
     }
   }
 
   if measure(capture, settings) returns map
       and capture.readings(fitter, settings) returns readings {
-    if screen(map.grid(), readings, settings.max_step) returns screened {
+    if screen(map.grid(), readings, settings) returns screened {
       if reliability.rank(map.grid(), screened) returns levels {
         if is_gentle(surface, map.grid(), readings, settings.max_step) {
-          nothing_is_screened(surface, map.grid(), readings, settings.max_step)
+          nothing_contradicts(surface, map.grid(), readings, settings.max_step)
+          prove is_gentle(surface, map.grid(), screened, settings.max_step)
+          prove screened.map(reading => reading.mark)
+            == with_narrows(map.grid(), readings.map(reading => reading.mark), settings.min_width)
           every_island_is_sound(
             map,
-            readings,
+            screened,
             ground_of(map.grid(), screened, levels),
             surface,
             settings.max_step,
@@ -130,11 +136,11 @@ spec fn is_gentle(surface: [Int], grid: Grid, readings: [Reading], max_step: F64
   }
 }
 
-spec fn is_true_to(map: HeightMap, readings: [Reading], surface: [Int]) -> Bool {
-  readings.size == map.pixels.size
+spec fn is_true_to(map: HeightMap, marks: [Mark], surface: [Int]) -> Bool {
+  marks.size == map.pixels.size
     and surface.size == map.pixels.size
     and every a, here in map.pixels {
-      here.mark == readings[a].mark and every b, there in map.pixels {
+      here.mark == marks[a] and every b, there in map.pixels {
         if here.island > 0 and here.island == there.island {
           here.unwrapped_phase - there.unwrapped_phase == surface[a] - surface[b]
         }

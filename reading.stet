@@ -20,6 +20,8 @@ pub type Mark =
   | torn
   // It reached the camera's top count in some frame, so its true brightness there is unknown.
   | overexposed
+  // It lies in no square of unmarked pixels that's `min_width` each way.
+  | too_narrow
 
 // All that later stages know of a pixel. One that can't be used keeps nothing of what the camera
 // saw there, so it has nothing to guide a neighbor with.

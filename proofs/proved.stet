@@ -92,11 +92,9 @@ proof fn unwraps_to_the_surface(ground: Ground, phases: [Int], surface: [Int], a
   }
 }
 
-proof fn nothing_is_screened(surface: [Int], grid: Grid, readings: [Reading], max_step: F64) {
+proof fn nothing_contradicts(surface: [Int], grid: Grid, readings: [Reading], max_step: F64) {
   require is_gentle(surface, grid, readings, max_step), readings.size == grid.width * grid.height
-  claim every at, reading in readings {
-    screened_mark(grid, readings, max_step, at) == reading.mark
-  }
+  claim with_contradictions(grid, readings, max_step) == readings.map(reading => reading.mark)
 
   (marks, wrapped) = (readings.map(reading => reading.mark), readings.map(reading => reading.phase))
 
@@ -119,7 +117,7 @@ proof fn every_island_is_sound(
       and if reading.mark is :measured { ground.wrapped[at] == reading.phase }
   }
 
-  claim is_true_to(map, readings, surface)
+  claim is_true_to(map, readings.map(reading => reading.mark), surface)
 
   prove every at in 0..surface.size {
     if ground.is_usable(at) {

@@ -27,6 +27,7 @@ int main(void) {
   fringes_Capture capture = photograph(SIZE, SIZE, mirror, 40);
   fringes_Settings settings = fringes_default_settings();
   settings.top_count = 4095;  // The camera has 12 bits.
+  settings.min_width = 5;     // Noise seldom makes a bridge this wide.
   fringes_HeightMapOrProblem result = fringes_measure(&capture, &settings);
   free_capture(&capture);
   if (result.kind == fringes_HeightMapOrProblem_failed) {

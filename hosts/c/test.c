@@ -67,8 +67,8 @@ static void test_each_setting_reaches_the_library(void) {
   fringes_Capture capture = {.width = 2, .height = 1, .mask = {mask, 2}};
   for (int k = 0; k < 4; k++) capture.frames.data[k] = (fringes_U16Slice){frames[k], 2};
 
-  fringes_Settings settings[7];
-  for (int i = 0; i < 7; i++) settings[i] = fringes_default_settings();
+  fringes_Settings settings[8];
+  for (int i = 0; i < 8; i++) settings[i] = fringes_default_settings();
   settings[0].nm_per_cycle = 100;
   settings[1].shifts_degrees = (fringes_F64Array4){{0, -90, -180, -270}};
   settings[2].min_contrast = 0.5;
@@ -76,12 +76,13 @@ static void test_each_setting_reaches_the_library(void) {
   settings[4].max_misfit = 0.04;
   settings[5].max_step = 0.25;
   settings[6].top_count = 300;
-  const double tilts[] = {25, -79.1, 0, 0, 0, 0, 0};
+  settings[7].min_width = 2;
+  const double tilts[] = {25, -79.1, 0, 0, 0, 0, 0, 0};
   const fringes_Mark marks[] = {fringes_Mark_measured,     fringes_Mark_measured,        fringes_Mark_low_contrast,
                                 fringes_Mark_low_contrast, fringes_Mark_frames_disagree, fringes_Mark_too_steep,
-                                fringes_Mark_overexposed};
+                                fringes_Mark_overexposed,  fringes_Mark_too_narrow};
 
-  for (int i = 0; i < 7; i++) {
+  for (int i = 0; i < 8; i++) {
     fringes_HeightMapOrProblem result = fringes_measure(&capture, &settings[i]);
     EXPECT(result.kind == fringes_HeightMapOrProblem_ok);
     EXPECT(result.ok.pixels.data[0].mark == marks[i] && result.ok.tilt_x_nm == tilts[i]);
@@ -113,6 +114,11 @@ static void test_mistakes_are_refused(void) {
   for (int i = 0; i < 3; i++) {
     fringes_Settings bad = settings;
     bad.top_count = top_counts[i];
+    expect_refusal(capture, bad, fringes_Problem_bad_setting);
+  }
+  for (int min_width = -1; min_width <= 0; min_width++) {
+    fringes_Settings bad = settings;
+    bad.min_width = min_width;
     expect_refusal(capture, bad, fringes_Problem_bad_setting);
   }
   free_capture(&capture);
@@ -233,6 +239,32 @@ static void test_six_million_islands_are_numbered_in_order(void) {
   fringes_drop_HeightMap(&map);
 }
 
+static Spot flat(int x, int y) { return (Spot){.cycles = 0.2 * x - 0.05 * y, .contrast = 0.9}; }
+
+// Expects every pixel to get this mark, and returns how long the call took.
+static clock_t time_min_width(fringes_Capture capture, int min_width, fringes_Mark mark) {
+  fringes_Settings settings = fringes_default_settings();
+  settings.min_width = min_width;
+  clock_t start = clock();
+  fringes_HeightMapOrProblem result = fringes_measure(&capture, &settings);
+  clock_t taken = clock() - start;
+
+  EXPECT(result.kind == fringes_HeightMapOrProblem_ok);
+  for (int i = 0; i < WIDTH * HEIGHT; i++) EXPECT(result.ok.pixels.data[i].mark == mark);
+  fringes_drop_HeightMap(&result.ok);
+  return taken;
+}
+
+// The factor of 3 is for a busy machine. Work that grew with min_width would take far longer.
+static void test_a_large_min_width_is_as_quick_as_a_small_one(void) {
+  fringes_Capture capture = photograph(WIDTH, HEIGHT, flat, 0);
+  clock_t limit = 3 * time_min_width(capture, 3, fringes_Mark_measured);
+  EXPECT(time_min_width(capture, 1500, fringes_Mark_measured) < limit);
+  EXPECT(time_min_width(capture, 3000, fringes_Mark_measured) < limit);
+  EXPECT(time_min_width(capture, 3001, fringes_Mark_too_narrow) < limit);
+  free_capture(&capture);
+}
+
 int main(void) {
   test_marks();
   test_differences();
@@ -245,5 +277,6 @@ int main(void) {
   test_a_full_size_rough_surface_has_no_jumps();
   test_a_full_size_stair_shows_both_slopes();
   test_six_million_islands_are_numbered_in_order();
+  test_a_large_min_width_is_as_quick_as_a_small_one();
   puts("The C tests passed.");
 }
