@@ -1,7 +1,7 @@
 // What the caller's camera saw, and the reading of each of its pixels.
 
 import ./grid { Grid, max_pixels }
-import ./reading { Fitter, Reading }
+import ./reading { Fitter, Reading, mark_for }
 import ./settings { Settings }
 
 // Each picture has width * height pixels, row by row from the top left.
@@ -38,6 +38,14 @@ pub fn Capture.grid(self) -> Grid? {
   Grid { width: @width, height: @height }
 }
 
+pub fn Capture.is_overexposed(self, pixel: Size, top_count: Int) -> Bool {
+  require @has_equal_sizes(), pixel < @mask.size
+  claim result == (@mask[pixel] != 0 and any frame in @frames { frame[pixel] >= top_count })
+
+  @mask[pixel] != 0 and @samples(pixel).any(count => count >= top_count)
+}
+
+// Reads a pixel as if the camera had clipped nothing.
 pub fn Capture.reading(self, pixel: Size, fitter: Fitter, settings: Settings) -> Reading {
   require @has_equal_sizes(), pixel < @mask.size
 
@@ -51,7 +59,34 @@ pub fn Capture.reading(self, pixel: Size, fitter: Fitter, settings: Settings) ->
 pub fn Capture.readings(self, fitter: Fitter, settings: Settings) -> List<Reading> {
   require @has_equal_sizes()
   claim result.size == @mask.size
-  claim every pixel, reading in result { identical(reading, @reading(pixel, fitter, settings)) }
+  claim every pixel, reading in result {
+    if @is_overexposed(pixel, settings.top_count) {
+      identical(reading, Reading { mark: :overexposed })
+    } else {
+      @reading(pixel, fitter, settings) returns _
+        and identical(reading, @reading(pixel, fitter, settings))
+    }
+  }
 
-  List.filled_by(@mask.size, pixel => @reading(pixel, fitter, settings))
+  claim every pixel, reading in result {
+    reading.mark
+      == if @mask[pixel] == 0 {
+        :masked
+      } else if @is_overexposed(pixel, settings.top_count) {
+        :overexposed
+      } else {
+        mark_for(fitter.fit(@samples(pixel)), settings)
+      }
+  }
+
+  var readings = List.filled_by(@mask.size, pixel => @reading(pixel, fitter, settings))
+
+  // This is a pass of its own, since with the test inside it, the loop above isn't vectorized.
+  for pixel in 0..readings.size {
+    if @is_overexposed(pixel, settings.top_count) {
+      readings[pixel] = Reading { mark: :overexposed }
+    }
+  }
+
+  readings
 }

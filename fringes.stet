@@ -62,7 +62,13 @@ export fn measure(capture: Capture, settings: Settings) -> HeightMap fails Probl
   claim if succeeds and Fitter.new(settings.shifts_degrees) is some(fitter) {
     every at, pixel in result.pixels {
       if capture.mask[at] != 0 {
-        earned = mark_for(capture.samples(at), fitter.fit(capture.samples(at)), settings)
+        is_clipped = any frame in capture.frames { frame[at] >= settings.top_count }
+        earned: Mark = if is_clipped {
+          :overexposed
+        } else {
+          mark_for(fitter.fit(capture.samples(at)), settings)
+        }
+
         (pixel.mark is :overexposed) == (earned is :overexposed)
           and (pixel.mark is :low_contrast) == (earned is :low_contrast)
           and (pixel.mark is :frames_disagree) == (earned is :frames_disagree)

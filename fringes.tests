@@ -106,7 +106,8 @@ test "the caller's max_step decides what's too steep" {
 
 test "a pixel whose bright fringe is clipped at 65,535 is overexposed" {
   // The second is 43,000 + 38,000 cos(phase + shift) at 20 degrees, which reads as 24.
-  samples: [u16; 4] = each([65_535, 40_000, 14_465, 40_000], [65_535, 30_003, 7292, 55_997])
+  samples: [u16; 4] =
+    each([65_535, 40_000, 14_465, 40_000], [65_535, 30_003, 7292, 55_997], [65_535; 4])
   expect marks_of([samples], Settings {}) == [:overexposed]
 }
 

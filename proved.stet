@@ -11,7 +11,7 @@ import ./islands { are_joined }
 import ./leveling { Relief, Spot, as_float }
 import ./narrows { with_narrows }
 import ./phase
-import ./reading { Fitter, Mark, Reading, has_contrast, is_overexposed }
+import ./reading { Fitter, Mark, Reading, has_contrast }
 import ./reliability
 import ./route { Ground, Route, ground_of }
 import ./settings { Settings }
@@ -28,14 +28,13 @@ pub proof fn unusable_pixels_guide_nothing(
   require a.grid() is not none, b.grid() is not none, settings.are_in_range()
   require identical(Fitter.new(settings.shifts_degrees), some(fitter))
   require every pixel in 0..a.mask.size {
-    (in_a, in_b) = (a.samples(pixel), b.samples(pixel))
-    in_a == in_b
-      or a.mask[pixel] == 0
-      or if is_overexposed(in_a, settings) or is_overexposed(in_b, settings) {
-        is_overexposed(in_a, settings) and is_overexposed(in_b, settings)
-      } else {
-        not (has_contrast(fitter.fit(in_a), settings) or has_contrast(fitter.fit(in_b), settings))
-      }
+    is_overexposed = a.is_overexposed(pixel, settings.top_count)
+    is_overexposed == b.is_overexposed(pixel, settings.top_count)
+      and (a.samples(pixel) == b.samples(pixel)
+        or a.mask[pixel] == 0
+        or is_overexposed
+        or not (has_contrast(fitter.fit(a.samples(pixel)), settings)
+          or has_contrast(fitter.fit(b.samples(pixel)), settings)))
   }
 
   claim if measure(a, settings) returns from_a {

@@ -101,23 +101,17 @@ pub fn Fitter.fit(self, samples: [u16; 4]) -> Cosine {
 // passes, it may miss by this fraction of its amplitude.
 const leeway = 1e-12
 
-pub fn is_overexposed(samples: [u16; 4], settings: Settings) -> Bool {
-  samples.any(count => count >= settings.top_count)
-}
-
 pub fn has_contrast(cosine: Cosine, settings: Settings) -> Bool {
   amplitude = cosine.amplitude()
   amplitude >= settings.min_amplitude * (1.0 - leeway)
     and amplitude >= settings.min_contrast * cosine.background * (1.0 - leeway)
 }
 
-// The mark that a pixel's own frames earn it. It may miss a limit by a trillionth of b.
-pub spec fn mark_for(samples: [u16; 4], cosine: Cosine, settings: Settings) -> Mark {
+// The mark that a pixel's cosine earns it. It may miss a limit by a trillionth of b.
+pub spec fn mark_for(cosine: Cosine, settings: Settings) -> Mark {
   b = (cosine.x * cosine.x + cosine.y * cosine.y).sqrt()
   just_under = 1.0 - 1e-12
-  if any count in samples { count >= settings.top_count } {
-    :overexposed
-  } else if not (b >= settings.min_amplitude * just_under
+  if not (b >= settings.min_amplitude * just_under
       and b >= settings.min_contrast * cosine.background * just_under) {
     :low_contrast
   } else if cosine.misfit > (settings.max_misfit + 1e-12) * b {
@@ -128,9 +122,7 @@ pub spec fn mark_for(samples: [u16; 4], cosine: Cosine, settings: Settings) -> M
 }
 
 pub fn Reading.new(samples: [u16; 4], fitter: Fitter, settings: Settings) -> Reading {
-  claim result.mark == mark_for(samples, fitter.fit(samples), settings)
-
-  if is_overexposed(samples, settings) { return Reading { mark: :overexposed } }
+  claim result.mark == mark_for(fitter.fit(samples), settings)
 
   cosine = fitter.fit(samples)
   if not has_contrast(cosine, settings) { return Reading { mark: :low_contrast } }

@@ -53,8 +53,7 @@ test "contrast is judged against the background, whatever the shifts are" {
 
 test mark_of {
   [0, 0, 0, 0]                     => :low_contrast
-  [65_534, 65_534, 65_534, 65_534] => :low_contrast
-  [65_535, 65_535, 65_535, 65_535] => :overexposed
+  [65_535, 65_535, 65_535, 65_535] => :low_contrast
   [1099, 1000, 901, 1000]          => :low_contrast
   [1101, 1000, 899, 1000]          => :measured
   [8, 4, 0, 4]                     => :low_contrast
