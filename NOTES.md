@@ -1,12 +1,5 @@
 # Notes
 
-## Open questions about the spec
-- **Which four shifts?** The spec only says that they're known. The caller names them, and the default is 0, 90, 180 and 270 degrees.
-- **Does a doubtful spot keep a height?** The spec says both "masking" and "marked". Here it has a mark that says why, and no height.
-- **Is tilt removed from each island, or from the mirror?** "Overall tilt" is taken as one slope for the whole mirror, so an island that leans against the others still shows it.
-- **May a torn pixel guide its neighbors?** The spec only rules out masked and low-contrast ones. A tear is found by unwrapping through it, so its pixels have guided others by the time they're marked. That only decides where seams fall, since the phases alone fix the shape of each island that's left.
-- **Should every island count toward the tilt?** Here they all do. One that lies beyond a `too_steep` band may have fringes too close to count, and it then skews the tilt, and so the heights on the good islands. Fitting just one island would spare the others, but the frames can't show which is good, so the caller would have to choose.
-
 ## Rules that must always hold
 1. **Whole cycles.** Unwrapping changes a pixel's phase by a whole number of cycles, and nothing else.
 2. **No guidance from bad pixels.** What the camera saw at a masked, overexposed or low-contrast pixel has no effect on any other pixel. One that's marked `frames_disagree`, `residue`, `too_steep` or `too_narrow` guides nothing either. None of these joins two islands or enters the tilt.
@@ -19,6 +12,10 @@
 9. **No input ends the caller's program,** short of running it out of memory or breaking the header's rules.
 
 ## Other rules
+- The caller names the four shifts.
+- A doubtful pixel has a mark that says why, and no height.
+- There's one overall tilt, and every island counts toward it. So an island that leans against the others still shows it, and one whose fringes are too close to count skews the rest.
+- A torn pixel may have guided others before its tear was found. That only decides where seams fall, since the phases alone fix the shape of each island that's left.
 - Pixels that touch only at a corner aren't neighbors.
 - Reliability falls with faint fringes and with bends in the phase, and beside an unusable pixel or the picture's edge. It has 256 levels, and of two pixels on one level, the one that was reached first goes first.
 - A pixel with several faults gets the first mark in README.md's table.
