@@ -39,7 +39,6 @@ pub fn mark_narrows(grid: Grid, marks: [Mark], side: Int) -> List<Mark> {
   require marks.size == grid.size(), side >= 1
   claim result == with_narrows(grid, marks, side)
 
-  proof nothing_is_narrower_than_one(grid, marks)
   if side == 1 { return copy marks }  // This only saves time, for the default.
 
   corners = find_squares(grid, marks, side)
@@ -84,15 +83,14 @@ fn spread(grid: Grid, flags: [Bool], side: Int) -> List<Bool> {
       invariant grown.size == y * grid.width + x and is_spread(grid, flags, side, grown)
       invariant left < x and (left == -side or is_flagged(grid, flags, left, y))
       invariant every other in left + 1..x { not is_flagged(grid, flags, other, y) }
+
+      // The columns before x have seen this row, and the others haven't.
       invariant every column, top in tops {
         is_last_row(grid, flags, side, column, top, if column < x { y + 1 } else { y })
       }
 
-      proof pixel_is_at(grid, x, y)
       if flags[y * grid.width + x] { left = x }
-      prove (left > x - side) == is_reached_across(grid, flags, side, x, y)
       if left > x - side { tops[x] = y }
-      prove (tops[x] > y - side) == is_reached(grid, flags, side, x, y)
       grown.push(tops[x] > y - side)
     }
   }

@@ -107,8 +107,6 @@ pub proof fn a_good_mirror_comes_back_whole(
         if is_gentle(surface, map.grid(), readings, settings.max_step) {
           nothing_contradicts(surface, map.grid(), readings, settings.max_step)
           prove is_gentle(surface, map.grid(), screened, settings.max_step)
-          prove screened.map(reading => reading.mark)
-            == with_narrows(map.grid(), readings.map(reading => reading.mark), settings.min_width)
           every_island_is_sound(
             map,
             screened,

@@ -29,15 +29,6 @@ spec fn is_last_row(grid: Grid, flags: [Bool], side: Int, x: Int, top: Int, end:
     and every y in top + 1..end { not is_reached_across(grid, flags, side, x, y) }
 }
 
-proof fn pixel_is_at(grid: Grid, x: Int, y: Int) {
-  require 0 <= x < grid.width, 0 <= y < grid.height
-
-  spec pixel = y * grid.width + x
-  claim 0 <= pixel < grid.width * grid.height
-    and pixel % grid.width == x
-    and pixel / grid.width == y
-}
-
 proof fn corners_reach_their_squares(grid: Grid, marks: [Mark], side: Int, corners: [Bool]) {
   require corners.size == grid.width * grid.height, side >= 1
   require every pixel, is_corner in corners {
@@ -47,15 +38,6 @@ proof fn corners_reach_their_squares(grid: Grid, marks: [Mark], side: Int, corne
   claim every pixel in 0..corners.size {
     (x, y) = (pixel % grid.width, pixel / grid.width)
     is_reached(grid, corners, side, x, y) == is_in_square(grid, marks, side, x, y)
-  }
-
-  prove every y in -side..=grid.height {
-    every x in -side..=grid.width {
-      is_flagged(grid, corners, x, y) == is_clear_square(grid, marks, side, x, y)
-    }
-  } by {
-    prove if is_clear_square(grid, marks, side, x, y) { is_clear(grid, marks, x, y) }
-    if 0 <= x < grid.width and 0 <= y < grid.height { pixel_is_at(grid, x, y) }
   }
 }
 
@@ -70,22 +52,6 @@ pub proof fn one_pass_is_enough(grid: Grid, marks: [Mark], side: Int) {
         is_clear_square(grid, after, side, left, top)
       }
     }
-  } by {
-    square_is_kept(grid, marks, side, left, top)
-  }
-}
-
-proof fn square_is_kept(grid: Grid, marks: [Mark], side: Int, left: Int, top: Int) {
-  require is_clear_square(grid, marks, side, left, top)
-
-  spec after = with_narrows(grid, marks, side)
-  claim is_clear_square(grid, after, side, left, top)
-
-  prove every y in top..top + side {
-    every x in left..left + side { is_clear(grid, after, x, y) }
-  } by {
-    prove is_clear(grid, marks, x, y) and is_in_square(grid, marks, side, x, y)
-    pixel_is_at(grid, x, y)
   }
 }
 
@@ -93,9 +59,4 @@ proof fn square_is_kept(grid: Grid, marks: [Mark], side: Int, left: Int, top: In
 pub proof fn nothing_is_narrower_than_one(grid: Grid, marks: [Mark]) {
   require marks.size == grid.width * grid.height
   claim with_narrows(grid, marks, 1) == marks
-
-  prove every pixel in 0..marks.size { not is_narrow(grid, marks, 1, pixel) } by {
-    (x, y) = (pixel % grid.width, pixel / grid.width)
-    prove if marks[pixel] is :measured { is_clear_square(grid, marks, 1, x, y) }
-  }
 }
