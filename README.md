@@ -105,7 +105,7 @@ The claims are on `measure` in fringes.stet, and in proved.stet. They start from
 - Which shifts are refused, and which reason a refusal gives.
 - How reliability is scored, and how ties are broken after an island's first pixel. plain.tests compares the marks, islands and phases with a slow, plain version of `measure`.
 - That the least-squares formulas leave no mean and no slope, and give finite numbers.
-- That `min_width` parts the sides of a rough scratch, and that a large one takes no longer than a small one.
+- That `min_width` parts the sides of a rough scratch, and that a large one takes about as long as a small one.
 - The CSV, the picture, and the calls from C, at up to 12 megapixels. test/hosts.sh runs hosts/c/test.c and the demo.
 
 ## What's checked at run time
