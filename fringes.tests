@@ -1,4 +1,3 @@
-import arrays
 import math { tau }
 import random
 import ./bench { Bench }
@@ -146,10 +145,13 @@ test "an overexposed pixel joins no islands" {
 test "an 8-bit camera with too much light leaves no wrong height" {
   // A background of 170 and an amplitude of 150 pass 255 in some frame, at any phase.
   (amplitude, mark) = each((150.0, Mark.overexposed), (80.0, Mark.measured))
-  row = List.filled_by(100, x => arrays.map([0.0, 0.25, 0.5, 0.75], shift => {
-    light = 170.0 + amplitude * (tau * (0.01 * F64(x) + shift)).cos()
-    u16(light.round().to_int_clamped(0, 255))
-  }))
+  var row = List.filled(100, [u16(0); 4])
+  for x, edit samples in row {
+    for k in 0..4 {
+      light = 170.0 + amplitude * (tau * (0.01 * F64(x) + F64(k) / 4.0)).cos()
+      samples[k] = u16(light.round().to_int_clamped(0, 255))
+    }
+  }
 
   expect marks_of(row, eight_bits).all(found => found == mark)
 }
