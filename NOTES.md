@@ -4,12 +4,15 @@
 1. **Whole cycles.** Unwrapping changes a pixel's phase by a whole number of cycles, and nothing else.
 2. **No guidance from bad pixels.** What the camera saw at a masked, overexposed or low-contrast pixel has no effect on any other pixel. One that's marked `frames_disagree`, `residue`, `too_steep` or `too_narrow` guides nothing either. None of these joins two islands or enters the tilt.
 3. **Separate islands.** Two pixels have the same label exactly when a path of measured pixels joins them. Labels run from 1 without a gap, in the order of their first pixels.
-4. **No height across a gap.** No height difference is given between islands, and the tilt doesn't depend on one.
+4. **No height across a gap.** No height difference is given between islands, and no tilt, amount or figure depends on one.
 5. **No hidden contradiction.** Measured neighbors are less than half a cycle apart, so every route between two pixels gives the same height difference. A pixel where that can't be done is marked, and has no height.
 6. **Clearest first.** Unwrapping starts at each island's most reliable pixel, and always goes on to the most reliable one that it can reach.
 7. **A good mirror comes back whole.** Clean fringes give the mirror's true shape, less its tilt, with nothing marked as doubtful but what's narrower than `min_width`.
-8. **No mark without its reason.** The caller's settings decide the marks, and a pixel that earns none is measured.
+8. **No mark without its reason.** The caller's settings decide the marks, and a pixel that earns none is measured. A fit only adds `left_out`, for the measured pixels that it doesn't use.
 9. **No input ends the caller's program,** short of running it out of memory or breaking the header's rules.
+10. **All that's removed is reported.** On an island of a fit's new map, two pixels' difference, plus the reported tilt and shapes, is their old difference plus the old tilt, apart from rounding.
+11. **Only used pixels count.** No amount or figure depends, beyond rounding, on a pixel that the fit didn't use.
+12. **A given map never changes,** when its islands are listed or shapes are fitted to it.
 
 ## Other rules
 - The caller names the four shifts.
@@ -26,8 +29,12 @@
 - `min_width` is 1 or more. One that's too large for the picture isn't an error, and leaves no island.
 - Width is judged once, after residues and steep steps and before unwrapping, so a tear makes nothing `too_narrow`. Two squares that only touch along part of a side are still one island.
 - Islands are labeled after the tears are marked, so a tear that cuts one in two gives two labels.
-- If no island is more than one pixel wide, the tilt across is 0, and likewise down.
+- If no island is more than one pixel wide, measuring gives a tilt across of 0, and likewise down. A fit refuses such islands.
 - Shifts are refused if they're so alike that they'd magnify noise about a hundred times.
 - A picture of more than 2^46 pixels is refused as the wrong size.
 - An `nm_per_cycle` above 1e9, which is a meter, is refused, so that no height is infinite.
 - The CSV rounds heights to three decimal places.
+- A pixel is on a fit's circle if it misses by no more than 1e-15 of R + |cx| + |cy|, to allow for the rounding of a fraction such as 0.1.
+- A fit is refused if some mix of its terms, whose amounts' squares sum to 1, has an RMS under about 0.0003 over the used pixels, about their islands' means.
+- A fit starts from the given map's heights, and not its phases. So a second fit reports only the shapes that the first one left, but the whole tilt.
+- A `left_out` pixel stays so in a later fit, whatever its circle.
