@@ -34,6 +34,7 @@
 - A picture of more than 2^46 pixels is refused as the wrong size.
 - An `nm_per_cycle` above 1e9, which is a meter, is refused, so that no height is infinite.
 - The CSV rounds heights to three decimal places.
+- An island whose pixels the caller has all marked by hand is listed with 0 pixels, and with 0 for its bounds and figures.
 - A pixel is on a fit's circle if it misses by no more than 1e-15 of R + |cx| + |cy|, to allow for the rounding of a fraction such as 0.1.
 - A fit is refused if some mix of its terms, whose amounts' squares sum to 1, has an RMS under about 0.0003 over the used pixels, about their islands' means.
 - A fit starts from the given map's heights, and not its phases. So a second fit reports only the shapes that the first one left, but the whole tilt.

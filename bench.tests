@@ -77,3 +77,30 @@ pub fn Bench.capture(self) -> Capture {
 pub fn Bench.measure(self, settings: Settings = Settings {}) -> HeightMap {
   fringes.measure(@capture(), settings)
 }
+
+// With a cycle of this height, whole nanometers are read exactly.
+const exact_cycle_nm = 1024.0
+
+// Photographs a mirror whose height at each x and y is given in nanometers.
+pub fn Bench.of_nm(width: Size, height: Size, surface: fn(F64, F64) -> F64) -> Bench {
+  Bench(width, height, (x, y) => surface(x, y) / exact_cycle_nm)
+}
+
+pub fn Bench.measure_nm(self) -> HeightMap { @measure(Settings { nm_per_cycle: exact_cycle_nm }) }
+
+// Measures a mirror from its heights in nanometers, with a slash between its rows. `#` is masked,
+// and `.` has no fringes.
+pub fn mirror(heights: Str) -> HeightMap {
+  (cells, height) = (heights.words().filter(word => word != "/"), heights.count("/") + 1)
+  var bench = Bench(cells.size / height, height, (_, _) => 0.0)
+  for at, cell in cells {
+    (x, y) = (at % bench.width, at / bench.width)
+    match cell {
+      "#" => bench.mask[at] = 0
+      "." => bench.expose(x, y, 0.0, amplitude: 0.0)
+      else => bench.expose(x, y, (cell.to_float() else panic("it's a height")) / exact_cycle_nm)
+    }
+  }
+
+  bench.measure_nm()
+}

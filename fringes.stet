@@ -5,6 +5,7 @@ must only panic explicitly
 
 import ./capture { Capture }
 import ./contradictions { mark_tears, screen, screened_mark, with_contradictions }
+import ./figures
 import ./grid { Grid }
 import ./height_map { HeightMap, Phases, Pixel }
 import ./islands

@@ -5,9 +5,11 @@ set -eu
 stet build --lib c fringes.stet -o dist/c
 
 # Every pixel that C passes in is tested on every call, however few of them the call reads. So only
-# a call that writes out the whole map, as text or bytes, may take it. Freeing one tests nothing.
+# a call that writes out the whole map, as text or bytes, may take it, or one whose job is to read
+# it all. Freeing one tests nothing.
 if grep -E '^static inline .*\(.*fringes_(HeightMap|PixelList|PixelSlice)\b' dist/c/fringes.h |
-  grep -vE '^static inline (fringes_Text |fringes_U8List |void fringes_drop_)'; then
+  grep -vE '^static inline (fringes_Text |fringes_U8List |void fringes_drop_)' |
+  grep -vE ' fringes_list_islands\('; then
   echo "That call reads a whole map to give a small answer." >&2
   exit 1
 fi

@@ -265,6 +265,84 @@ static void test_a_large_min_width_is_as_quick_as_a_small_one(void) {
   free_capture(&capture);
 }
 
+// A mirror's height in nanometers, or NaN where it's masked.
+typedef double Surface(int x, int y);
+
+// How long the library took in the last call of `measure_nm`.
+static clock_t measuring_time;
+
+// Measures a mirror with no noise, so that whole nanometers are read exactly.
+static fringes_HeightMap measure_nm(int width, int height, Surface *surface) {
+  size_t size = (size_t)width * height;
+  uint8_t *mask = allocate(size);
+  fringes_Capture capture = {.width = width, .height = height, .mask = {mask, size}};
+  for (int k = 0; k < 4; k++) {
+    uint16_t counts[1024], *frame = allocate(size * sizeof(uint16_t));
+    for (int nm = 0; nm < 1024; nm++) counts[nm] = lround(32000 + 30000 * cos(2 * M_PI * (nm / 1024.0 + k / 4.0)));
+    for (size_t i = 0; i < size; i++) {
+      double nm = surface(i % width, i / width);
+      mask[i] = !isnan(nm);
+      frame[i] = mask[i] ? counts[(int)nm & 1023] : 0;
+    }
+    capture.frames.data[k] = (fringes_U16Slice){frame, size};
+  }
+
+  fringes_Settings settings = fringes_default_settings();
+  settings.nm_per_cycle = 1024;
+  clock_t start = clock();
+  fringes_HeightMapOrProblem result = fringes_measure(&capture, &settings);
+  measuring_time = clock() - start;
+  free_capture(&capture);
+  EXPECT(result.kind == fringes_HeightMapOrProblem_ok);
+  return result.ok;
+}
+
+static bool is_near(double found, double expected) { return fabs(found - expected) < 0.001; }
+
+static double two_hills(int x, int y) { return (const double[]){0, 6, 0, NAN, 59, 50, 59}[x] + y; }
+
+static void test_a_listing(void) {
+  fringes_HeightMap map = measure_nm(7, 1, two_hills);
+  fringes_Listing listing = fringes_list_islands(&map);
+  fringes_drop_HeightMap(&map);  // The listing doesn't borrow from the map.
+  EXPECT(listing.islands.size == 2 && listing.pixel_count == 6 && listing.figures.is_some);
+  EXPECT(is_near(listing.figures.value.rms_nm, 3.606) && is_near(listing.figures.value.peak_to_valley_nm, 9));
+  fringes_Island right = listing.islands.data[1];
+  EXPECT(right.pixel_count == 3 && right.bounds.first_column == 4 && right.bounds.last_column == 6);
+  EXPECT(is_near(right.figures.rms_nm, 4.243) && is_near(right.figures.trimmed_peak_to_valley_nm, 9));
+  fringes_drop_Listing(&listing);
+}
+
+static double whole_flat(int x, int y) { return 3 * x - 2 * y; }
+static double tiled_flat(int x, int y) { return x % 20 == 19 || y % 20 == 19 ? NAN : whole_flat(x, y); }
+static double checkered_flat(int x, int y) { return (x + y) % 2 ? NAN : whole_flat(x, y); }
+
+// Expects a flat's islands to be all of one size, and to be listed within the time limit.
+static void expect_islands(const fringes_HeightMap *map, size_t count, int pixel_count, clock_t limit) {
+  clock_t start = clock();
+  fringes_Listing listing = fringes_list_islands(map);
+  EXPECT(clock() - start < limit);
+  EXPECT(listing.islands.size == count && is_near(listing.figures.value.rms_nm, 0));
+  for (size_t i = 0; i < count; i++) EXPECT(listing.islands.data[i].pixel_count == pixel_count);
+  fringes_drop_Listing(&listing);
+}
+
+// The factor of 2 is for a busy machine. A pass over the map for each island would take far longer.
+static void test_figures_are_quick_however_many_islands(void) {
+  fringes_HeightMap map = measure_nm(WIDTH, HEIGHT, whole_flat);
+  clock_t limit = 2 * measuring_time;
+  expect_islands(&map, 1, WIDTH * HEIGHT, limit);
+  fringes_drop_HeightMap(&map);
+
+  map = measure_nm(WIDTH, HEIGHT, tiled_flat);
+  expect_islands(&map, 30000, 361, limit);
+  fringes_drop_HeightMap(&map);
+
+  map = measure_nm(WIDTH, HEIGHT, checkered_flat);
+  expect_islands(&map, 6000000, 1, limit);
+  fringes_drop_HeightMap(&map);
+}
+
 int main(void) {
   test_marks();
   test_differences();
@@ -278,5 +356,7 @@ int main(void) {
   test_a_full_size_stair_shows_both_slopes();
   test_six_million_islands_are_numbered_in_order();
   test_a_large_min_width_is_as_quick_as_a_small_one();
+  test_a_listing();
+  test_figures_are_quick_however_many_islands();
   puts("The C tests passed.");
 }
