@@ -104,3 +104,21 @@ pub fn mirror(heights: Str) -> HeightMap {
 
   bench.measure_nm()
 }
+
+// Draws each measured pixel as its island's number, and each other one as its mark.
+pub fn sketch(map: HeightMap) -> Text {
+  cells = map.pixels.map(pixel => match pixel.mark {
+    :measured => "{pixel.island}"
+    :masked => "#"
+    :overexposed => "*"
+    :low_contrast => "."
+    :frames_disagree => "f"
+    :residue => "r"
+    :too_steep => "s"
+    :too_narrow => "n"
+    :torn => "t"
+    :left_out => "-"
+  })
+
+  cells.chunks(map.width).map(row => row.join("")).join(" / ")
+}

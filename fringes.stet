@@ -15,12 +15,14 @@ import ./phase { Wrapped, cycle }
 import ./picture
 import ./reading { Fitter, Mark, Reading, mark_for }
 import ./reliability
+import ./removal { Fit }
 import ./route { ground_of }
 import ./settings { Settings }
+import ./shapes { Circle, Shapes }
 import ./tilt
 import ./unwrap { unwrap }
 
-pub type Problem = wrong_size | bad_shifts | bad_setting
+pub type Problem = wrong_size | bad_shifts | bad_setting | bad_island | cannot_fit
 
 Problem is Shown {
   fn text(self) -> Text {
@@ -29,6 +31,9 @@ Problem is Shown {
       :bad_shifts =>
         "the shifts must be finite, in degrees, and have three clearly different angles"
       :bad_setting => "a setting is outside its range"
+      :bad_island => "the map has no island with that label"
+      :cannot_fit =>
+        "the listed islands have too few pixels in the circle to tell the tilt and the shapes apart"
     }
   }
 }
@@ -151,6 +156,15 @@ export fn measure(capture: Capture, settings: Settings) -> HeightMap fails Probl
   proof narrows.one_pass_is_enough(grid, marks, settings.min_width)
   proof narrows.nothing_is_narrower_than_one(grid, marks)
   map
+}
+
+// Fits tilt and the chosen shapes to the measured pixels that are on a listed island, and inside or
+// on the circle. Returns the shapes' amounts, and a new map of what's left.
+export fn remove_shapes(map: HeightMap, labels: [Int], circle: Circle, shapes: Shapes) -> Fit
+    fails Problem {
+  if not circle.is_in_range() { fail :bad_setting }
+  if not labels.all(label => 1 <= label <= map.island_count) { fail :bad_island }
+  removal.remove(map, labels, circle, shapes) else fail :cannot_fit
 }
 
 // Unwraps the pixels that passed the screening, marks the tears, and levels what's left.

@@ -1,6 +1,6 @@
 import math { tau }
 import random
-import ./bench { Bench }
+import ./bench { Bench, sketch }
 
 test "masked and washed-out pixels are marked, and the rest are read" {
   var bench = Bench(4, 1, (_, _) => 0.25)
@@ -190,23 +190,6 @@ test "a larger min_width cuts a chance bridge" {
   expect sketch(map) == "111...222 / 111nnn222 / 111...222"
   expect map.to_csv().lines().has("4,1,too_narrow,,")
   expect picture.to_ppm(map).last_items(3 * 14).starts_with([255, 0, 0])
-}
-
-// Draws each measured pixel as its island's number, and each other one as its mark.
-fn sketch(map: HeightMap) -> Text {
-  cells = map.pixels.map(pixel => match pixel.mark {
-    :measured => "{pixel.island}"
-    :masked => "#"
-    :overexposed => "*"
-    :low_contrast => "."
-    :frames_disagree => "f"
-    :residue => "r"
-    :too_steep => "s"
-    :too_narrow => "n"
-    :torn => "t"
-  })
-
-  cells.chunks(map.width).map(row => row.join("")).join(" / ")
 }
 
 fn sketch_at_width(drawn: Str, min_width: Int) -> Text {

@@ -14,11 +14,11 @@ pub data Pixel {
   mark: Mark,
   // From 1 to the map's `island_count`, in the order of the islands' first pixels.
   island: Size = 0,
-  // Above the mean of its own island, with the overall tilt removed.
+  // Above the mean of its own island, with the overall tilt and any fitted shapes removed.
   height_nm: F64 = F64.nan(),
   // The phase that the frames gave, in 65,536ths of a cycle.
   wrapped_phase: Wrapped = 0,
-  // The same with its whole cycles restored, and the tilt still in it.
+  // The same with its whole cycles restored, and the tilt and the shapes still in it.
   unwrapped_phase: Int = 0,
 }
 
@@ -46,6 +46,9 @@ pub data HeightMap {
   tilt_x_nm: F64,
   tilt_y_nm: F64,
 } where width >= 1 and height >= 1 and pixels.size == width * height and pixels.size <= max_pixels
+
+// Returns a pixel's column and row.
+pub fn HeightMap.place_of(self, at: Size) -> (F64, F64) { (F64(at % @width), F64(at / @width)) }
 
 pub spec fn HeightMap.grid(self) -> Grid { Grid { width: @width, height: @height } }
 

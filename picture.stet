@@ -6,7 +6,8 @@ type Color = [u8; 3]
 
 // Returns a binary PPM file. Heights run from dark blue at the lowest, through green, to pale
 // yellow at the highest. Masked pixels are black, overexposed ones are magenta, those with low
-// contrast are gray, and other doubts are red. Shades on different islands can't be compared.
+// contrast are gray, and other doubts are red. Those that a fit left out are dark gray. Shades on
+// different islands can't be compared.
 export fn to_ppm(map: HeightMap) -> List<u8> {
   var lowest = F64.infinity(), highest = -F64.infinity()
   for pixel in map.pixels {
@@ -27,6 +28,7 @@ fn color_of(pixel: Pixel, lowest: F64, highest: F64) -> Color {
     :masked => [0, 0, 0]
     :overexposed => [255, 0, 255]
     :low_contrast => [128, 128, 128]
+    :left_out => [64, 64, 64]
     :frames_disagree | :residue | :too_steep | :too_narrow | :torn => [255, 0, 0]
   }
 }

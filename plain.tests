@@ -204,12 +204,15 @@ test "any capture and settings give the plain version's marks, islands and phase
   _ = compare_with_plain(seed, min_width: each(1..=4))
 }
 
-test "so do 200 fixed ones, in which every mark is common" {
+test "so do 200 fixed ones, in which every mark that measuring gives is common" {
   marks = List.filled_by(200, seed => {
     compare_with_plain(u32(seed), min_width: 1) + compare_with_plain(u32(seed), min_width: 2)
   })
 
-  for mark in Mark.all { expect marks.count(seen => seen.has(mark)) >= 20 }
+  for mark in Mark.all {
+    count = marks.count(seen => seen.has(mark))
+    expect if mark is :left_out { count == 0 } else { count >= 20 }
+  }
 }
 
 // Torn pixels are left in, since they're only found by unwrapping through them.

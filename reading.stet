@@ -22,6 +22,8 @@ pub type Mark =
   | overexposed
   // It lies in no square of unmarked pixels that's `min_width` each way.
   | too_narrow
+  // It was measured, but a fit of shapes didn't use it.
+  | left_out
 
 // All that later stages know of a pixel. One that can't be used keeps nothing of what the camera
 // saw there, so it has nothing to guide a neighbor with.

@@ -1,0 +1,78 @@
+// The shapes that can be fitted to a mirror, and the circle that they're drawn on.
+
+import ./least_squares { Terms, term_count }
+
+// In pixels, which may have fractions. The center is within 1e9 of 0 each way, and the radius is
+// from 1 to 1e9.
+pub data Circle { center_x: F64, center_y: F64, radius: F64 }
+
+pub fn Circle.is_in_range(self) -> Bool {
+  @center_x.abs() <= 1e9 and @center_y.abs() <= 1e9 and 1.0 <= @radius <= 1e9
+}
+
+// Whether a point is inside the circle or on it. A float can't hold a fraction such as 0.1, so the
+// point may miss by as much as that rounding could move the circle.
+pub fn Circle.holds(self, x: F64, y: F64) -> Bool {
+  (across, down) = (x - @center_x, y - @center_y)
+  reach = @radius + 1e-15 * (@radius + @center_x.abs() + @center_y.abs())
+  across * across + down * down <= reach * reach
+}
+
+// Returns the tilt's two terms at a point, and then the shapes' terms in the order of `Amounts`.
+pub fn Circle.terms_at(self, x: F64, y: F64) -> Terms {
+  (u, v) = ((x - @center_x) / @radius, (y - @center_y) / @radius)
+  q = u * u + v * v
+  coma = 3.0 * q - 2.0
+  [u, v, 2.0 * q - 1.0, u * u - v * v, 2.0 * u * v, coma * u, coma * v, 6.0 * q * q - 6.0 * q + 1.0]
+}
+
+// Which shapes to fit. Tilt is always fitted too.
+pub data Shapes {
+  focus: Bool = false,
+  astigmatism: Bool = false,
+  coma: Bool = false,
+  spherical: Bool = false,
+}
+
+pub fn Shapes.fitted_terms(self) -> [Bool; term_count] {
+  [true, true, @focus, @astigmatism, @astigmatism, @coma, @coma, @spherical]
+}
+
+// How much of each term was removed, or none if its shape wasn't chosen. At pixel (x, y),
+// u = (x - center_x) / radius, v = (y - center_y) / radius and q = u * u + v * v.
+pub data Amounts {
+  // 2q - 1
+  focus_nm: F64?,
+  // u * u - v * v
+  astigmatism_0_nm: F64?,
+  // 2uv
+  astigmatism_45_nm: F64?,
+  // (3q - 2)u
+  coma_x_nm: F64?,
+  // (3q - 2)v
+  coma_y_nm: F64?,
+  // 6q * q - 6q + 1
+  spherical_nm: F64?,
+}
+
+pub fn Amounts.new(shapes: Shapes, fitted: Terms) -> Amounts {
+  Amounts {
+    focus_nm: if shapes.focus { fitted[2] } else { none },
+    astigmatism_0_nm: if shapes.astigmatism { fitted[3] } else { none },
+    astigmatism_45_nm: if shapes.astigmatism { fitted[4] } else { none },
+    coma_x_nm: if shapes.coma { fitted[5] } else { none },
+    coma_y_nm: if shapes.coma { fitted[6] } else { none },
+    spherical_nm: if shapes.spherical { fitted[7] } else { none },
+  }
+}
+
+// Returns the height of these shapes where the terms have these values. It's worked out from the
+// amounts as they're reported, so that nothing else can be removed.
+pub fn Amounts.height(self, terms: Terms) -> F64 {
+  (@focus_nm else 0.0) * terms[2]
+    + (@astigmatism_0_nm else 0.0) * terms[3]
+    + (@astigmatism_45_nm else 0.0) * terms[4]
+    + (@coma_x_nm else 0.0) * terms[5]
+    + (@coma_y_nm else 0.0) * terms[6]
+    + (@spherical_nm else 0.0) * terms[7]
+}
