@@ -313,6 +313,74 @@ static void test_a_listing(void) {
   fringes_drop_Listing(&listing);
 }
 
+static double two_slopes(int x, int y) { return (const double[]){0, 10, 20, NAN, 0, -50, -100}[x] + 0 * y; }
+
+static fringes_FitOrProblem fit_island(const fringes_HeightMap *map, int64_t label, fringes_Circle circle, bool focus) {
+  return fringes_remove_shapes(map, (fringes_IntSlice){&label, 1}, &circle, &(fringes_Shapes){.focus = focus});
+}
+
+static void expect_failure(fringes_FitOrProblem result, fringes_Problem problem) {
+  EXPECT(result.kind == fringes_FitOrProblem_failed && result.failed == problem);
+  fringes_Text reason = fringes_explain(result.failed);
+  EXPECT(reason.size > 0);
+  fringes_drop_Text(&reason);
+}
+
+static void test_bad_fits_are_refused(void) {
+  fringes_HeightMap map = measure_nm(7, 2, two_slopes);
+  const fringes_Circle circle = {3, 0, 10};
+  const fringes_Circle bad[] = {{3, 0, 0.5}, {3, 0, 1000000001}, {3, 0, NAN}, {INFINITY, 0, 10}, {NAN, 0, 10}};
+  for (int i = 0; i < 5; i++) expect_failure(fit_island(&map, 1, bad[i], false), fringes_Problem_bad_setting);
+  expect_failure(fit_island(&map, 3, bad[0], false), fringes_Problem_bad_setting);
+
+  const int64_t labels[] = {0, -1, 1, 3};
+  const fringes_IntSlice lists[] = {{labels, 1}, {labels + 1, 1}, {labels + 3, 1}, {labels + 2, 2}};
+  const fringes_Shapes none = {0};
+  for (int i = 0; i < 4; i++) {
+    expect_failure(fringes_remove_shapes(&map, lists[i], &circle, &none), fringes_Problem_bad_island);
+  }
+
+  expect_failure(fringes_remove_shapes(&map, (fringes_IntSlice){NULL, 0}, &circle, &none), fringes_Problem_cannot_fit);
+  expect_failure(fit_island(&map, 1, (fringes_Circle){50, 50, 10}, false), fringes_Problem_cannot_fit);
+  expect_failure(fit_island(&map, 1, (fringes_Circle){3, 0, 1e9}, false), fringes_Problem_cannot_fit);
+  fringes_drop_HeightMap(&map);
+
+  map = measure_nm(3, 1, two_hills);
+  expect_failure(fit_island(&map, 1, (fringes_Circle){1, 0, 1}, false), fringes_Problem_cannot_fit);
+  fringes_drop_HeightMap(&map);
+}
+
+static double level(int x, int y) { return 0 * (x + y); }
+
+static void test_a_shape_that_was_not_chosen_has_no_amount(void) {
+  fringes_HeightMap map = measure_nm(2, 2, level);
+  const fringes_Circle circle = {0.5, 0.5, 1};
+  expect_failure(fit_island(&map, 1, circle, true), fringes_Problem_cannot_fit);
+  fringes_FitOrProblem result = fit_island(&map, 1, circle, false);
+  EXPECT(result.kind == fringes_FitOrProblem_ok && !result.ok.amounts.focus_nm.is_some);
+  fringes_drop_Fit(&result.ok);
+  fringes_drop_HeightMap(&map);
+}
+
+static double oval_bowl(int x, int y) { return 10 * x + 23 * (x - 2) * (x - 2) + 17 * (y - 2) * (y - 2); }
+
+static void test_neither_call_changes_or_keeps_the_given_map(void) {
+  fringes_HeightMap map = measure_nm(5, 5, oval_bowl);
+  fringes_Pixel before[25];
+  memcpy(before, map.pixels.data, sizeof before);
+  fringes_Listing listing = fringes_list_islands(&map);
+  fringes_FitOrProblem result = fit_island(&map, 1, (fringes_Circle){2, 2, 2}, true);
+  EXPECT(memcmp(before, map.pixels.data, sizeof before) == 0);
+  fringes_drop_Listing(&listing);
+  fringes_drop_HeightMap(&map);
+
+  EXPECT(result.kind == fringes_FitOrProblem_ok && is_near(result.ok.amounts.focus_nm.value, 40));
+  fringes_Pixel *pixels = result.ok.map.pixels.data;
+  EXPECT(pixels[0].mark == fringes_Mark_left_out && !fringes_Pixel_difference_nm(&pixels[0], &pixels[0]).is_some);
+  EXPECT(is_near(fringes_Pixel_difference_nm(&pixels[10], &pixels[2]).value, 24));
+  fringes_drop_Fit(&result.ok);
+}
+
 static double whole_flat(int x, int y) { return 3 * x - 2 * y; }
 static double tiled_flat(int x, int y) { return x % 20 == 19 || y % 20 == 19 ? NAN : whole_flat(x, y); }
 static double checkered_flat(int x, int y) { return (x + y) % 2 ? NAN : whole_flat(x, y); }
@@ -327,19 +395,47 @@ static void expect_islands(const fringes_HeightMap *map, size_t count, int pixel
   fringes_drop_Listing(&listing);
 }
 
+// Fits all of a full-size map's islands, and expects that to end within the time limit.
+static fringes_FitOrProblem fit_all(const fringes_HeightMap *map, fringes_Shapes shapes, clock_t limit) {
+  int64_t *labels = allocate(map->island_count * sizeof(int64_t));
+  for (int64_t i = 0; i < map->island_count; i++) labels[i] = i + 1;
+  const fringes_Circle circle = {2000, 1500, 2500};
+  clock_t start = clock();
+  fringes_FitOrProblem result = fringes_remove_shapes(map, (fringes_IntSlice){labels, map->island_count}, &circle, &shapes);
+  EXPECT(clock() - start < limit);
+  free(labels);
+  return result;
+}
+
+// Expects a fit to leave no pixel out, and to find the flat's tilt and nothing else.
+static void expect_flat_fit(const fringes_HeightMap *map, fringes_Shapes shapes, clock_t limit) {
+  fringes_FitOrProblem result = fit_all(map, shapes, limit);
+  EXPECT(result.kind == fringes_FitOrProblem_ok);
+  fringes_HeightMap *left = &result.ok.map;
+  EXPECT(is_near(left->tilt_x_nm, 3) && is_near(left->tilt_y_nm, -2) && left->island_count == map->island_count);
+  for (int i = 0; i < WIDTH * HEIGHT; i++) {
+    fringes_Pixel pixel = left->pixels.data[i];
+    EXPECT(pixel.mark == map->pixels.data[i].mark && (pixel.island == 0 || is_near(pixel.height_nm, 0)));
+  }
+  fringes_drop_Fit(&result.ok);
+}
+
 // The factor of 2 is for a busy machine. A pass over the map for each island would take far longer.
 static void test_figures_are_quick_however_many_islands(void) {
   fringes_HeightMap map = measure_nm(WIDTH, HEIGHT, whole_flat);
   clock_t limit = 2 * measuring_time;
   expect_islands(&map, 1, WIDTH * HEIGHT, limit);
+  expect_flat_fit(&map, (fringes_Shapes){true, true, true, true}, limit);
   fringes_drop_HeightMap(&map);
 
   map = measure_nm(WIDTH, HEIGHT, tiled_flat);
   expect_islands(&map, 30000, 361, limit);
+  expect_flat_fit(&map, (fringes_Shapes){0}, limit);
   fringes_drop_HeightMap(&map);
 
   map = measure_nm(WIDTH, HEIGHT, checkered_flat);
   expect_islands(&map, 6000000, 1, limit);
+  expect_failure(fit_all(&map, (fringes_Shapes){0}, limit), fringes_Problem_cannot_fit);
   fringes_drop_HeightMap(&map);
 }
 
@@ -357,6 +453,9 @@ int main(void) {
   test_six_million_islands_are_numbered_in_order();
   test_a_large_min_width_is_as_quick_as_a_small_one();
   test_a_listing();
+  test_bad_fits_are_refused();
+  test_a_shape_that_was_not_chosen_has_no_amount();
+  test_neither_call_changes_or_keeps_the_given_map();
   test_figures_are_quick_however_many_islands();
   puts("The C tests passed.");
 }
