@@ -15,7 +15,7 @@ import ./phase { Wrapped, cycle }
 import ./picture
 import ./reading { Fitter, Mark, Reading, mark_for }
 import ./reliability
-import ./removal { Fit }
+import ./removal { Fit, is_cut_from, is_used }
 import ./route { ground_of }
 import ./settings { Settings }
 import ./shapes { Circle, Shapes }
@@ -162,6 +162,32 @@ export fn measure(capture: Capture, settings: Settings) -> HeightMap fails Probl
 // on the circle. Returns the shapes' amounts, and a new map of what's left.
 export fn remove_shapes(map: HeightMap, labels: [Int], circle: Circle, shapes: Shapes) -> Fit
     fails Problem {
+  claim terminates
+  claim never panics
+
+  // A bad circle is refused first, then a bad label, and then a fit with no pixel to use.
+  spec is_good_circle = 1.0 <= circle.radius <= 1e9
+    and -1e9 <= circle.center_x <= 1e9
+    and -1e9 <= circle.center_y <= 1e9
+  spec are_good_labels = every label in labels { 1 <= label <= map.island_count }
+  claim (fails :bad_setting) == not is_good_circle
+  claim (fails :bad_island) == (is_good_circle and not are_good_labels)
+  claim if fails and is_good_circle and are_good_labels { fails :cannot_fit }
+  claim if succeeds {
+    any at in 0..map.pixels.size { is_used(map, labels, circle, at) }
+  }
+
+  // Just the chosen shapes have amounts.
+  claim if succeeds { result.amounts.are_just_for(shapes) }
+
+  // Used pixels keep their phases, other measured ones are left out, and other marks stay.
+  claim if succeeds { is_cut_from(result.map, map, labels, circle) }
+
+  // The new map's islands follow the same rules as a measured one's.
+  claim if succeeds {
+    result.map.has_true_islands() and result.map.has_ordered_labels()
+  }
+
   if not circle.is_in_range() { fail :bad_setting }
   if not labels.all(label => 1 <= label <= map.island_count) { fail :bad_island }
   removal.remove(map, labels, circle, shapes) else fail :cannot_fit
@@ -249,14 +275,7 @@ fn level(
     leveling.relief_of(grid.width, found.labels, unwrapped),
   )
 
-  // Each island's first pixel is the one that shows that its label is used.
-  prove every label in 1..=found.count() { pixels[found.firsts[label - 1]].island == label }
-  prove every at, pixel in pixels {
-    if pixel.island > 1 {
-      before = found.firsts[pixel.island - 2]
-      before < at and pixels[before].island == pixel.island - 1
-    }
-  }
+  proof height_map.firsts_show_the_order(pixels, found)
 
   HeightMap {
     width: grid.width,

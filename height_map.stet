@@ -2,7 +2,7 @@
 
 import ./contradictions { is_torn }
 import ./grid { Grid, max_pixels }
-import ./islands { are_joined }
+import ./islands { Islands, are_joined }
 import ./leveling { Relief, relief_of }
 import ./narrows { is_narrow }
 import ./phase { Wrapped }
@@ -87,15 +87,32 @@ pub spec fn HeightMap.has_true_islands(self) -> Bool {
 }
 
 // Whether the labels run from 1 to `island_count` with no gap, in the order of their first pixels.
-pub spec fn HeightMap.has_ordered_labels(self) -> Bool {
-  (every label in 1..=@island_count {
-    any pixel in @pixels { pixel.island == label }
+pub spec fn HeightMap.has_ordered_labels(self) -> Bool { are_ordered(@pixels, @island_count) }
+
+pub spec fn are_ordered(pixels: [Pixel], island_count: Int) -> Bool {
+  (every label in 1..=island_count {
+    any pixel in pixels { pixel.island == label }
   })
-    and every at, pixel in @pixels {
+    and every at, pixel in pixels {
       if pixel.island > 1 {
-        any before in 0..at { @pixels[before].island == pixel.island - 1 }
+        any before in 0..at { pixels[before].island == pixel.island - 1 }
       }
     }
+}
+
+pub proof fn firsts_show_the_order(pixels: [Pixel], found: Islands) {
+  require pixels.size == found.labels.size
+  require every at, pixel in pixels { pixel.island == found.labels[at] }
+  claim are_ordered(pixels, found.count())
+
+  // Each island's first pixel is the one that shows that its label is used.
+  prove every label in 1..=found.count() { pixels[found.firsts[label - 1]].island == label }
+  prove every at, pixel in pixels {
+    if pixel.island > 1 {
+      before = found.firsts[pixel.island - 2]
+      before < at and pixels[before].island == pixel.island - 1
+    }
+  }
 }
 
 // Each pixel's unwrapped phase. A map doesn't keep those of its torn pixels.

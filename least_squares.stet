@@ -20,6 +20,7 @@ pub fn fit(
   sample_at: fn(Size) -> Sample,
 ) -> Terms? {
   require found.labels.size == grid.size()
+  claim result is none or any label in found.labels { label > 0 }
 
   pixel_count = found.labels.count(label => label > 0)
   if pixel_count == 0 { return none }

@@ -1,10 +1,10 @@
-// Rules about `measure` that follow from its claims, or that compare two calls of it.
+// Rules that follow from the claims of `measure` and `remove_shapes`, or that compare two calls.
 
 part proofs/proved
 
 import ./capture { Capture }
 import ./contradictions { screen, with_contradictions }
-import ./fringes { measure }
+import ./fringes { measure, remove_shapes }
 import ./grid { Grid }
 import ./height_map { HeightMap, Phases }
 import ./islands { are_joined }
@@ -15,6 +15,7 @@ import ./reading { Fitter, Mark, Reading, has_contrast }
 import ./reliability
 import ./route { Ground, Route, ground_of }
 import ./settings { Settings }
+import ./shapes { Circle, Shapes }
 
 // Masked, overexposed and low-contrast pixels guide nothing: two captures that differ only at
 // pixels which have the same one of those faults in both give the very same map.
@@ -274,4 +275,31 @@ spec fn is_ordinary(map: HeightMap, nm_per_cycle: F64) -> Bool {
     and map.tilt_y_nm.abs() <= nm_per_cycle
     and map.has_true_islands()
     and every pixel in map.pixels { pixel.unwrapped_phase.abs() <= 1 << 32 }
+}
+
+// A fit makes no jump, and gives no height difference that the given map withheld. So each new
+// island is part of one old one, whose heights could be compared.
+pub proof fn a_fit_joins_nothing(given: HeightMap, labels: [Int], circle: Circle, shapes: Shapes) {
+  require given.has_true_islands(), given.has_no_jumps()
+  claim if remove_shapes(given, labels, circle, shapes) returns fit {
+    fit.map.has_no_jumps() and every a, here in fit.map.pixels {
+      every b, there in fit.map.pixels {
+        if here.difference_nm(there) is not none {
+          given.pixels[a].difference_nm(given.pixels[b]) is not none
+        }
+      }
+    }
+  }
+
+  if remove_shapes(given, labels, circle, shapes) returns fit {
+    prove every a in 0..given.pixels.size {
+      every b in 0..given.pixels.size {
+        if are_joined(given.grid(), fit.map.marks(), a, b) {
+          are_joined(given.grid(), given.marks(), a, b)
+        }
+      }
+    } by {
+      islands.joined_among_more(given.grid(), fit.map.marks(), given.marks(), a, b)
+    }
+  }
 }

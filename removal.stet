@@ -13,8 +13,39 @@ pub data Fit {
   map: HeightMap,
 }
 
+pub spec fn is_used(map: HeightMap, labels: [Int], circle: Circle, at: Int) -> Bool {
+  0 <= at < map.pixels.size
+    and map.pixels[at].mark is :measured
+    and labels.has(map.pixels[at].island)
+    and circle.holds(F64(at % map.width), F64(at / map.width))
+}
+
+// Whether the new map has the given one's phases at just the used pixels, and its other marks.
+pub spec fn is_cut_from(left: HeightMap, given: HeightMap, labels: [Int], circle: Circle) -> Bool {
+  left.width == given.width and left.height == given.height and every at, pixel in left.pixels {
+    before = given.pixels[at]
+    if is_used(given, labels, circle, at) {
+      pixel.mark is :measured
+        and pixel.wrapped_phase == before.wrapped_phase
+        and pixel.unwrapped_phase == before.unwrapped_phase
+    } else {
+      pixel.is_blank()
+        and pixel.mark == if before.mark is :measured { :left_out } else { before.mark }
+    }
+  }
+}
+
 // Returns none if no pixel is used, or the used ones can't tell the terms apart.
 pub fn remove(map: HeightMap, labels: [Int], circle: Circle, chosen: Shapes) -> Fit? {
+  require every label in labels { 1 <= label <= map.island_count }
+  claim if result is some(fit) {
+    fit.amounts.are_just_for(chosen)
+      and is_cut_from(fit.map, map, labels, circle)
+      and fit.map.has_true_islands()
+      and fit.map.has_ordered_labels()
+      and any at in 0..map.pixels.size { is_used(map, labels, circle, at) }
+  }
+
   grid = Grid { width: map.width, height: map.height }
   marks = mark_unused(map, labels, circle)
 
@@ -35,18 +66,36 @@ pub fn remove(map: HeightMap, labels: [Int], circle: Circle, chosen: Shapes) -> 
     tilt_y_nm: map.tilt_y_nm + fitted[1] / circle.radius,
   }
 
-  Fit { amounts: removed.amounts, map: what_is_left(map, marks, found, removed) }
+  left = what_is_left(map, marks, found, removed)
+  prove left.marks() == marks
+  Fit { amounts: removed.amounts, map: left }
 }
 
 // Returns the map's marks, with `left_out` for each measured pixel that isn't to be used.
 fn mark_unused(map: HeightMap, labels: [Int], circle: Circle) -> List<Mark> {
+  require every label in labels { 1 <= label <= map.island_count }
+  claim result.size == map.pixels.size
+  claim every at, mark in result {
+    before = map.pixels[at].mark
+    mark
+      == if before is :measured and not is_used(map, labels, circle, at) {
+        :left_out
+      } else {
+        before
+      }
+  }
+
   var is_listed = List.filled(map.island_count + 1, false)
-  for label in labels { is_listed[label] = true }
+  for i, label in labels {
+    invariant every other, is_seen in is_listed { is_seen == labels[..i].has(other) }
+
+    is_listed[label] = true
+  }
 
   List.filled_by(map.pixels.size, at => {
     (pixel, (x, y)) = (map.pixels[at], map.place_of(at))
-    is_used = is_listed.get(pixel.island) == true and circle.holds(x, y)
-    if pixel.mark is :measured and not is_used { :left_out } else { pixel.mark }
+    is_wanted = is_listed.get(pixel.island) == true and circle.holds(x, y)
+    if pixel.mark is :measured and not is_wanted { :left_out } else { pixel.mark }
   })
 }
 
@@ -66,6 +115,16 @@ fn Removed.leaves(self, map: HeightMap, at: Size) -> F64 {
 
 fn what_is_left(map: HeightMap, marks: [Mark], found: Islands, removed: Removed) -> HeightMap {
   require marks.size == map.pixels.size, found.labels.size == marks.size
+  claim result.width == map.width and result.height == map.height
+  claim result.island_count == found.count() and result.has_ordered_labels()
+  claim every at, pixel in result.pixels { pixel.island == found.labels[at] }
+  claim every at, pixel in result.pixels {
+    if found.labels[at] == 0 {
+      pixel.mark == marks[at] and pixel.is_blank()
+    } else {
+      identical(pixel, Pixel { ..map.pixels[at], island: pixel.island, height_nm: pixel.height_nm })
+    }
+  }
 
   means = island_means(found, at => removed.leaves(map, at))
   pixels = List.filled_by(marks.size, at => {
@@ -73,6 +132,8 @@ fn what_is_left(map: HeightMap, marks: [Mark], found: Islands, removed: Removed)
     if island == 0 { return Pixel { mark: marks[at] } }
     Pixel { ..map.pixels[at], island, height_nm: removed.leaves(map, at) - means[island - 1] }
   })
+
+  proof height_map.firsts_show_the_order(pixels, found)
 
   HeightMap {
     width: map.width,
@@ -86,6 +147,8 @@ fn what_is_left(map: HeightMap, marks: [Mark], found: Islands, removed: Removed)
 
 // The sums start from each island's first pixel, so that a high island rounds no worse for it.
 fn island_means(found: Islands, height_at: fn(Size) -> F64) -> List<F64> {
+  claim result.size == found.count()
+
   bases = found.firsts.map(first => height_at(first))
   var sums = List.filled(found.count(), 0.0), sizes = List.filled(found.count(), 0.0)
   for at, label in found.labels {

@@ -55,6 +55,15 @@ pub data Amounts {
   spherical_nm: F64?,
 }
 
+pub spec fn Amounts.are_just_for(self, shapes: Shapes) -> Bool {
+  (@focus_nm is not none) == shapes.focus
+    and (@astigmatism_0_nm is not none) == shapes.astigmatism
+    and (@astigmatism_45_nm is not none) == shapes.astigmatism
+    and (@coma_x_nm is not none) == shapes.coma
+    and (@coma_y_nm is not none) == shapes.coma
+    and (@spherical_nm is not none) == shapes.spherical
+}
+
 pub fn Amounts.new(shapes: Shapes, fitted: Terms) -> Amounts {
   Amounts {
     focus_nm: if shapes.focus { fitted[2] } else { none },

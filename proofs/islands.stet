@@ -83,3 +83,16 @@ pub proof fn joined_share_a_label(grid: Grid, marks: [Mark], labels: [Size], a: 
     prove every i in 0..path.pixels.size { labels.get(path.pixels[i]) == labels.get(a) }
   }
 }
+
+// Measuring more pixels breaks no path.
+pub proof fn joined_among_more(grid: Grid, fewer: [Mark], more: [Mark], a: Int, b: Int) {
+  require more.size == fewer.size, are_joined(grid, fewer, a, b)
+  require every pixel, mark in fewer { mark is not :measured or more[pixel] is :measured }
+  claim are_joined(grid, more, a, b)
+
+  prove every path: Path {
+    if is_path(grid, fewer, path.pixels, a, b) { are_joined(grid, more, a, b) }
+  } by {
+    path_joins(grid, more, path, a, b)
+  }
+}
