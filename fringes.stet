@@ -188,6 +188,9 @@ export fn remove_shapes(map: HeightMap, labels: [Int], circle: Circle, shapes: S
     result.map.has_true_islands() and result.map.has_ordered_labels()
   }
 
+  // All that's removed is reported.
+  claim if succeeds { result.accounts_for(map, circle) }
+
   if not circle.is_in_range() { fail :bad_setting }
   if not labels.all(label => 1 <= label <= map.island_count) { fail :bad_island }
   removal.remove(map, labels, circle, shapes) else fail :cannot_fit

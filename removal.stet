@@ -1,5 +1,7 @@
 // Fits shapes to part of a map, and makes a new map of what's left.
 
+part proofs/removal
+
 import ./grid { Grid }
 import ./height_map { HeightMap, Pixel }
 import ./islands { Islands }
@@ -35,12 +37,81 @@ pub spec fn is_cut_from(left: HeightMap, given: HeightMap, labels: [Int], circle
   }
 }
 
+// Whether any two pixels of a new island have their old difference and the old tilt, less the
+// reported tilt and shapes.
+pub spec fn Fit.accounts_for(self, given: HeightMap, circle: Circle) -> Bool {
+  @map.pixels.size == given.pixels.size and every a, here in @map.pixels {
+    every b, there in @map.pixels {
+      if here.island > 0 and here.island == there.island {
+        adds_up(@change_at(given, circle, a), @change_at(given, circle, b), @tilts(given), circle)
+      }
+    }
+  }
+}
+
+// A pixel's place, its heights in the given map and the new one, and the reported shapes' height.
+pub spec data Change { x: F64, y: F64, before: F64, after: F64, shapes: F64 }
+
+pub spec fn Fit.change_at(self, given: HeightMap, circle: Circle, at: Int) -> Change {
+  require 0 <= at < given.pixels.size, at < @map.pixels.size
+
+  (x, y) = (F64(at % given.width), F64(at / given.width))
+  Change {
+    x,
+    y,
+    before: given.pixels[at].height_nm,
+    after: @map.pixels[at].height_nm,
+    shapes: @amounts.shape_at(circle, x, y),
+  }
+}
+
+pub spec data Tilts { old_x: F64, old_y: F64, new_x: F64, new_y: F64 }
+
+pub spec fn Fit.tilts(self, given: HeightMap) -> Tilts {
+  Tilts {
+    old_x: given.tilt_x_nm,
+    old_y: given.tilt_y_nm,
+    new_x: @map.tilt_x_nm,
+    new_y: @map.tilt_y_nm,
+  }
+}
+
+// This is to within a picometer. Rounding grows with the numbers, so it's for ordinary ones.
+pub spec fn adds_up(a: Change, b: Change, tilts: Tilts, circle: Circle) -> Bool {
+  opaque
+
+  (across, down) = (a.x - b.x, a.y - b.y)
+  now = a.after - b.after + tilts.new_x * across + tilts.new_y * down + a.shapes - b.shapes
+  before = a.before - b.before + tilts.old_x * across + tilts.old_y * down
+  if a.is_ordinary() and b.is_ordinary() and are_ordinary(tilts, circle) {
+    (now - before).abs() <= 0.001
+  }
+}
+
+pub spec fn Change.is_ordinary(self) -> Bool {
+  @x.abs() <= 1e5
+    and @y.abs() <= 1e5
+    and @before.abs() <= 1e9
+    and @after.abs() <= 1e9
+    and @shapes.abs() <= 1e9
+}
+
+pub spec fn are_ordinary(tilts: Tilts, circle: Circle) -> Bool {
+  circle.center_x.abs() <= 1e5
+    and circle.center_y.abs() <= 1e5
+    and tilts.old_x.abs() <= 1e4
+    and tilts.old_y.abs() <= 1e4
+    and tilts.new_x.abs() <= 1e4
+    and tilts.new_y.abs() <= 1e4
+}
+
 // Returns none if no pixel is used, or the used ones can't tell the terms apart.
 pub fn remove(map: HeightMap, labels: [Int], circle: Circle, chosen: Shapes) -> Fit? {
   require every label in labels { 1 <= label <= map.island_count }
   claim if result is some(fit) {
     fit.amounts.are_just_for(chosen)
       and is_cut_from(fit.map, map, labels, circle)
+      and fit.accounts_for(map, circle)
       and fit.map.has_true_islands()
       and fit.map.has_ordered_labels()
       and any at in 0..map.pixels.size { is_used(map, labels, circle, at) }
@@ -126,6 +197,8 @@ fn what_is_left(map: HeightMap, marks: [Mark], found: Islands, removed: Removed)
     }
   }
 
+  claim Fit { amounts: removed.amounts, map: result }.accounts_for(map, removed.circle)
+
   means = island_means(found, at => removed.leaves(map, at))
   pixels = List.filled_by(marks.size, at => {
     island = found.labels[at]
@@ -135,7 +208,7 @@ fn what_is_left(map: HeightMap, marks: [Mark], found: Islands, removed: Removed)
 
   proof height_map.firsts_show_the_order(pixels, found)
 
-  HeightMap {
+  left = HeightMap {
     width: map.width,
     height: map.height,
     pixels,
@@ -143,6 +216,9 @@ fn what_is_left(map: HeightMap, marks: [Mark], found: Islands, removed: Removed)
     tilt_x_nm: removed.tilt_x_nm,
     tilt_y_nm: removed.tilt_y_nm,
   }
+
+  proof all_is_reported(map, removed.circle, Fit { amounts: removed.amounts, map: left }, means)
+  left
 }
 
 // The sums start from each island's first pixel, so that a high island rounds no worse for it.

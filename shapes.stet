@@ -64,6 +64,18 @@ pub spec fn Amounts.are_just_for(self, shapes: Shapes) -> Bool {
     and (@spherical_nm is not none) == shapes.spherical
 }
 
+// The height that these amounts stand for at a point.
+pub spec fn Amounts.shape_at(self, circle: Circle, x: F64, y: F64) -> F64 {
+  (u, v) = ((x - circle.center_x) / circle.radius, (y - circle.center_y) / circle.radius)
+  q = u * u + v * v
+  (@focus_nm else 0.0) * (2.0 * q - 1.0)
+    + (@astigmatism_0_nm else 0.0) * (u * u - v * v)
+    + (@astigmatism_45_nm else 0.0) * (2.0 * u * v)
+    + (@coma_x_nm else 0.0) * ((3.0 * q - 2.0) * u)
+    + (@coma_y_nm else 0.0) * ((3.0 * q - 2.0) * v)
+    + (@spherical_nm else 0.0) * (6.0 * q * q - 6.0 * q + 1.0)
+}
+
 pub fn Amounts.new(shapes: Shapes, fitted: Terms) -> Amounts {
   Amounts {
     focus_nm: if shapes.focus { fitted[2] } else { none },
