@@ -1,7 +1,7 @@
 // Lists a map's islands, with the figures that say how good each one is.
 
 import sorted
-import ./height_map { HeightMap }
+import ./height_map { HeightMap, Pixel }
 
 pub data Figures {
   // The root mean square of the heights.
@@ -34,36 +34,68 @@ export fn list_islands(map: HeightMap) -> Listing {
     pixel.mark is not :measured or 1 <= pixel.island <= map.island_count
   }
 
+  claim terminates
+  claim never panics
+
+  // Each island has the count, the bounds and the peak-to-valley of just its own pixels.
+  claim result.islands.size == map.island_count
+  claim every i, island in result.islands {
+    heights = heights_of(map.pixels, i + 1)
+    island.pixel_count == heights.size
+      and if heights.size > 0 {
+        island.bounds.are_tight(map, i + 1, map.pixels.size)
+          and is_range_of(island.figures.peak_to_valley_nm, heights)
+      }
+  }
+
+  // The whole map has figures just if it has a measured pixel, and no peak-to-valley spans a gap.
+  claim result.pixel_count == map.pixels.count(pixel => pixel.mark is :measured)
+  claim (result.figures is none) == (result.pixel_count == 0)
+  claim if result.figures is some(whole) { whole.are_the_largest_of(result.islands) }
+
   var tallies = List.filled(map.island_count, Tally {}), pixel_count = 0, squares = 0.0
   for at, pixel in map.pixels {
+    invariant pixel_count == map.pixels[..at].count(seen => seen.mark is :measured)
+    invariant pixel_count == 0 or tallies.size > 0
+    invariant every i, tally in tallies {
+      identical(tally.heights, heights_of(map.pixels[..at], i + 1))
+    }
+
+    invariant every i, tally in tallies {
+      if tally.heights.size > 0 {
+        tally.bounds.are_tight(map, i + 1, at)
+      } else {
+        every seen in 0..at { not is_on(map.pixels[seen], i + 1) }
+      }
+    }
+
     if pixel.mark is not :measured { continue }
     tallies[pixel.island - 1].add(at % map.width, at / map.width, pixel.height_nm)
     pixel_count += 1
     squares += pixel.height_nm * pixel.height_nm
   }
 
-  var islands = List<Island>()
-  islands.reserve(tallies.size)
-  for Tally { bounds, heights } in take tallies {
-    islands.push(Island { pixel_count: heights.size, bounds, figures: Figures(heights) })
-  }
+  islands = tallies.map(tally => {
+    Island {
+      pixel_count: tally.heights.size,
+      bounds: tally.bounds,
+      figures: Figures(tally.heights),
+    }
+  })
 
   if pixel_count == 0 { return Listing { islands, pixel_count, figures: none } }
+  Listing { islands, pixel_count, figures: overall(islands, (squares / F64(pixel_count)).sqrt()) }
+}
 
-  // Heights can't be compared between islands, so no peak-to-valley spans two.
-  var largest = 0.0, largest_trimmed = 0.0
-  for island in islands {
-    largest = max(largest, island.figures.peak_to_valley_nm)
-    largest_trimmed = max(largest_trimmed, island.figures.trimmed_peak_to_valley_nm)
+// Heights can't be compared between islands, so no peak-to-valley spans two.
+fn overall(islands: [Island], rms_nm: F64) -> Figures? {
+  Figures {
+    rms_nm,
+    peak_to_valley_nm: try islands.map(island => island.figures.peak_to_valley_nm).max(),
+    trimmed_peak_to_valley_nm: try islands
+      .map(island => island.figures.trimmed_peak_to_valley_nm)
+      .max(),
   }
-
-  figures = Figures {
-    rms_nm: (squares / F64(pixel_count)).sqrt(),
-    peak_to_valley_nm: largest,
-    trimmed_peak_to_valley_nm: largest_trimmed,
-  }
-
-  Listing { islands, pixel_count, figures }
 }
 
 // The pixels of one island that have been seen so far.
@@ -89,6 +121,8 @@ fn Tally.add(edit self, x: Int, y: Int, height: F64) {
 }
 
 fn Figures.new(take heights: List<F64>) -> Figures {
+  claim (old heights).is_empty() or is_range_of(result.peak_to_valley_nm, old heights)
+
   // An island can only be empty if the caller has changed the map's marks.
   (some(lowest), some(highest)) = (heights.min(), heights.max())
     else return Figures { rms_nm: 0.0, peak_to_valley_nm: 0.0, trimmed_peak_to_valley_nm: 0.0 }
@@ -109,4 +143,55 @@ fn trimmed_peak_to_valley(edit heights: [F64]) -> F64 {
   lowest = heights[trimmed]
   sorted.select_nth(edit heights, trimmed, (a, b) => a > b)
   heights[trimmed] - lowest
+}
+
+pub spec fn is_on(pixel: Pixel, label: Int) -> Bool {
+  pixel.mark is :measured and pixel.island == label
+}
+
+pub spec fn heights_of(pixels: [Pixel], label: Int) -> [F64] {
+  pixels.filter(pixel => is_on(pixel, label)).map(pixel => pixel.height_nm)
+}
+
+// Whether these bounds hold each of an island's pixels before `end`, and one touches each side.
+pub spec fn Bounds.are_tight(self, map: HeightMap, label: Int, end: Int) -> Bool {
+  require 0 <= end <= map.pixels.size
+
+  (every at in 0..end {
+    if is_on(map.pixels[at], label) {
+      @first_column <= at % map.width <= @last_column and @first_row <= at / map.width <= @last_row
+    }
+  })
+    and (any at in 0..end {
+      is_on(map.pixels[at], label) and at % map.width == @first_column
+    })
+    and (any at in 0..end {
+      is_on(map.pixels[at], label) and at % map.width == @last_column
+    })
+    and (any at in 0..end {
+      is_on(map.pixels[at], label) and at / map.width == @first_row
+    })
+    and any at in 0..end { is_on(map.pixels[at], label) and at / map.width == @last_row }
+}
+
+// Whether this is the highest height less the lowest, given that all are numbers.
+pub spec fn is_range_of(range: F64, heights: [F64]) -> Bool {
+  heights.any(height => height.is_nan()) or any highest in heights {
+    any lowest in heights {
+      identical(range, highest - lowest) and every height in heights { lowest <= height <= highest }
+    }
+  }
+}
+
+pub spec fn Figures.are_the_largest_of(self, islands: [Island]) -> Bool {
+  (any island in islands {
+    identical(island.figures.peak_to_valley_nm, @peak_to_valley_nm)
+  })
+    and (any island in islands {
+      identical(island.figures.trimmed_peak_to_valley_nm, @trimmed_peak_to_valley_nm)
+    })
+    and every island in islands {
+      not (island.figures.peak_to_valley_nm > @peak_to_valley_nm
+        or island.figures.trimmed_peak_to_valley_nm > @trimmed_peak_to_valley_nm)
+    }
 }

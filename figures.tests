@@ -1,6 +1,5 @@
 import random
 import ./bench { Bench, mirror }
-import ./height_map { Pixel }
 
 fn Figures.are_near(self, rms: F64, peak_to_valley: F64, trimmed: F64) -> Bool {
   @rms_nm.is_near(rms, 0.001)

@@ -1,9 +1,10 @@
-// Rules that follow from the claims of `measure` and `remove_shapes`, or that compare two calls.
+// Rules that follow from the claims on the library's calls, or that compare two calls.
 
 part proofs/proved
 
 import ./capture { Capture }
 import ./contradictions { screen, with_contradictions }
+import ./figures { list_islands }
 import ./fringes { measure, remove_shapes }
 import ./grid { Grid }
 import ./height_map { HeightMap, Phases }
@@ -302,4 +303,14 @@ pub proof fn a_fit_joins_nothing(given: HeightMap, labels: [Int], circle: Circle
       islands.joined_among_more(given.grid(), fit.map.marks(), given.marks(), a, b)
     }
   }
+}
+
+// The library's own maps meet the `require` of `list_islands`, and have no empty island.
+pub proof fn a_map_with_true_islands_can_be_listed(map: HeightMap) {
+  require map.has_true_islands(), map.has_ordered_labels()
+  claim every pixel in map.pixels {
+    pixel.mark is not :measured or 1 <= pixel.island <= map.island_count
+  }
+
+  claim every island in list_islands(map).islands { island.pixel_count > 0 }
 }
