@@ -1,16 +1,58 @@
 # fringes
-A library for C that turns four phase-shifted photographs of a mirror's fringes into its height map. It finds each pixel's phase, restores the whole cycles by working outward from the most reliable pixels, removes the overall tilt, and marks the spots that it doubts.
+A library for C that turns four phase-shifted photographs of a mirror's fringes into its height map. It finds each pixel's phase, restores the whole cycles by working outward from the most reliable pixels, removes the overall tilt, and marks the spots that it doubts. It then gives the mirror's RMS and peak-to-valley, and can fit and remove focus, astigmatism, coma and spherical aberration.
 
 ## Try it
     stet release fringes.stet --lib c -o out
     cc -O2 -iquote out hosts/c/demo.c out/libfringes.a -lm -o out/demo
     (cd out && ./demo)
 
-The demo photographs a simulated mirror, and writes heights.csv and the picture heights.ppm in out/. To use a real camera, start from hosts/c/demo.c, and fill in the capture yourself:
+The demo photographs a simulated mirror, prints its figures, and writes heights.csv and the picture heights.ppm in out/. To use a real camera, start from hosts/c/demo.c, and fill in the capture yourself:
 
 ```c
 #include "fringes.h"
+#include <math.h>
 #include <stdio.h>
+
+static void complain(fringes_Problem problem) {
+  fringes_Text reason = fringes_explain(problem);
+  fprintf(stderr, "%.*s\n", (int)reason.size, reason.data);
+  fringes_drop_Text(&reason);
+}
+
+// Takes the largest island to be a round mirror, and prints its figures with the focus removed.
+static void print_figures(const fringes_HeightMap *map) {
+  fringes_Listing listing = fringes_list_islands(map);
+  fringes_Island mirror = {0};
+  int64_t label = 0;  // With no island, the fit refuses this.
+  for (size_t i = 0; i < listing.islands.size; i++) {
+    if (listing.islands.data[i].pixel_count > mirror.pixel_count) {
+      mirror = listing.islands.data[i];
+      label = i + 1;
+    }
+  }
+  fringes_drop_Listing(&listing);
+
+  // The extra pixel of radius takes in a ragged edge.
+  fringes_Bounds box = mirror.bounds;
+  fringes_Circle circle = {
+      .center_x = (box.first_column + box.last_column) / 2.0,
+      .center_y = (box.first_row + box.last_row) / 2.0,
+      .radius = fmax(box.last_column - box.first_column, box.last_row - box.first_row) / 2 + 1,
+  };
+  fringes_Shapes shapes = {.focus = true};
+  fringes_FitOrProblem fit = fringes_remove_shapes(map, (fringes_IntSlice){&label, 1}, &circle, &shapes);
+  if (fit.kind == fringes_FitOrProblem_failed) {
+    complain(fit.failed);
+    return;
+  }
+
+  listing = fringes_list_islands(&fit.ok.map);
+  fringes_Figures left = listing.figures.value;  // A fit's map always has an island.
+  printf("Focus %.0f nm leaves an RMS of %.0f nm and a peak-to-valley of %.0f nm\n",
+         fit.ok.amounts.focus_nm.value, left.rms_nm, left.peak_to_valley_nm);
+  fringes_drop_Listing(&listing);
+  fringes_drop_Fit(&fit.ok);
+}
 
 // Each frame has width * height brightnesses, row by row. The mask is 0 where there's no mirror.
 void report(int width, int height, const uint16_t *frames[4], const uint8_t *mask) {
@@ -25,16 +67,11 @@ void report(int width, int height, const uint16_t *frames[4], const uint8_t *mas
 
   fringes_HeightMapOrProblem result = fringes_measure(&capture, &settings);
   if (result.kind == fringes_HeightMapOrProblem_failed) {
-    fringes_Text reason = fringes_explain(result.failed);
-    fprintf(stderr, "%.*s\n", (int)reason.size, reason.data);
-    fringes_drop_Text(&reason);
+    complain(result.failed);
     return;
   }
 
-  fringes_Pixel middle = result.ok.pixels.data[(size_t)(height / 2) * width + width / 2];
-  if (middle.mark == fringes_Mark_measured) {
-    printf("%.1f nm on island %d\n", middle.height_nm, (int)middle.island);
-  }
+  print_figures(&result.ok);
   fringes_drop_HeightMap(&result.ok);
 }
 ```
@@ -44,11 +81,13 @@ out/fringes.h describes every setting and field. The defaults are for shifts of 
 | Call | What it gives |
 |-|-|
 | `fringes_measure` | The height map, or what was wrong with the arguments |
+| `fringes_list_islands` | Each island's size, bounds and figures, and the whole map's |
+| `fringes_remove_shapes` | The amount of each chosen shape, and a new map of what's left, which every call accepts |
 | `fringes_Pixel_difference_nm` | How far one pixel is above another of the same map, if they're on the same island |
 | `fringes_HeightMap_to_csv` | Lines of `x,y,mark,island,height_nm` |
-| `fringes_to_ppm` | A picture, in which masked pixels are black, overexposed ones magenta, faint ones gray, and other doubtful ones red |
+| `fringes_to_ppm` | A picture, in which masked pixels are black, overexposed ones magenta, faint ones gray, other doubtful ones red, and those that a fit left out dark gray |
 
-A 12-megapixel capture takes 2 to 4 seconds on one core, and from 800 MB to 1 GB, counting the frames. Running out of memory ends the process, unless the call is made inside `fringes_TRY`.
+A 12-megapixel capture takes 2 to 4 seconds on one core, and from 800 MB to 1 GB, counting the frames. Listing its islands takes up to about a second, and a fit about two. A fit's map needs another 480 MB, and listing six million islands about 900 MB. Running out of memory ends the process, unless the call is made inside `fringes_TRY`.
 
 ## Reading the map
 Each pixel has a mark, and only a `measured` one has a height. The others have NaN.
@@ -63,6 +102,7 @@ Each pixel has a mark, and only a `measured` one has a height. The others have N
 | `too_steep` | The fringes are too close together to count |
 | `too_narrow` | It lies in no square of `min_width` by `min_width` pixels that's inside the picture and has none of the marks above |
 | `torn` | Two routes to it disagree about the whole cycles |
+| `left_out` | It was measured, but `fringes_remove_shapes` didn't use it |
 
 Measured pixels that are joined side by side form an island. **Heights are from the mean of their own island, so don't compare them between islands.**
 
@@ -75,14 +115,40 @@ Agreement isn't truth, and a `measured` pixel can still be wrong:
 
 The frames can't tell a chance bridge from a real neck, so `min_width` cuts real necks too, and removes specks. It makes a false join rarer, but can't rule one out. A small value can even do harm: on a simulated scratch 2 pixels wide, 3 left more false joins than 1, and 5 left almost none. Closer fringes need more. The default is 1, which marks nothing.
 
+## The mirror's figure
+`fringes_list_islands` gives three figures for each island: the root mean square (RMS) of its heights, its peak-to-valley, and a trimmed peak-to-valley. That leaves out the n highest and n lowest heights, where n is the island's pixels divided by 200, rounded down. The whole map has the RMS of all its heights, and the largest of the islands' peak-to-valleys of each kind. With no island, it has no figures.
+
+`fringes_remove_shapes` uses the measured pixels that are on an island that you list, and inside or on your circle. It puts the map's tilt back, and fits a tilt together with the shapes that you choose, by least squares. With u = (x − cx) / R, v = (y − cy) / R and q = u² + v², they are:
+
+| Shape | Terms |
+|-|-|
+| `focus` | 2q − 1 |
+| `astigmatism` | u² − v², and 2uv |
+| `coma` | (3q − 2)u, and (3q − 2)v |
+| `spherical` | 6q² − 6q + 1 |
+
+The new map has the fitted tilt, and the heights that are left. **Its islands are labeled afresh,** since the circle can cut one in two, and each has its own unknown height in the fit. The call fails with the first of these that applies:
+
+| Problem | Meaning |
+|-|-|
+| `bad_setting` | R isn't from 1 to 1e9, or cx or cy isn't within 1e9 of 0 |
+| `bad_island` | The map has no island with one of your labels |
+| `cannot_fit` | No pixel is used, or the used ones can't tell the terms apart |
+
+Before you report a number:
+- **Several islands can understate the figures.** Each is measured from its own mean, so any step between them is missing, and so is part of any shape that spans them.
+- **A small patch gives unsure amounts.** On a small part of the circle the terms look alike, so a little noise can become large amounts that cancel each other. `cannot_fit` only refuses the worst cases.
+- An amount depends on the circle, so report that too. A shape that you remove is no longer in the figures, though it's still in the mirror.
+
 ## What's proved
-The claims are on `measure` in fringes.stet, and in proved.stet. They start from the cosine that was fitted to each pixel, the phase read from it and the pixel's reliability, which are only tested.
+The claims are on `measure` and `remove_shapes` in fringes.stet, on `list_islands` in figures.stet, and in proved.stet. Those about measuring start from the cosine that was fitted to each pixel, the phase read from it and the pixel's reliability, which are only tested.
 
 **Calls**
 - `fringes_measure` always ends. It fails only for a wrong size, a setting outside its range, or shifts that it refuses.
+- `fringes_list_islands` and `fringes_remove_shapes` always end. A fit fails with `bad_setting` and `bad_island` exactly as the table says, and otherwise with `cannot_fit` if no pixel is used. When else it's refused is only tested.
 - No index, sum or contract in the library's own code can fail, in any call. What can still stop one is listed under "What's checked at run time".
 
-**Marks**
+**Marks, in a measured map**
 - A pixel is `masked`, `overexposed`, `low_contrast`, `frames_disagree`, `residue`, `too_steep` or `too_narrow` exactly when your mask and your settings say so, with an allowance of a trillionth for rounding in the fit. Every other pixel is `measured` or `torn`.
 - No measured pixel has `top_count` or more in any frame. Each one lies in a square of measured or torn pixels, `min_width` each way. A `min_width` of 1 marks nothing.
 - A pixel is `torn` exactly when unwrapping left it half a cycle or more from a neighbor. So measured neighbors are closer than that, and a pixel that isn't measured has no height, phase or island.
@@ -93,11 +159,21 @@ The claims are on `measure` in fringes.stet, and in proved.stet. They start from
 - Each island, before tears are marked, starts at its most reliable pixel, and always goes on to the most reliable one beside those that are done, which follows its most reliable finished neighbor.
 - Changing the frames at masked pixels, or at `overexposed` or `low_contrast` pixels that keep that mark, changes nothing in the map. Nor does changing them at `frames_disagree`, `residue`, `too_steep` or `too_narrow` pixels, as long as every pixel keeps its mark. This leaves out `torn` pixels, since a tear is found by unwrapping through it.
 
-**Islands and heights**
+**Islands and heights, in a measured map**
 - Two measured pixels have the same island exactly when a path of measured pixels joins them. The labels run from 1 to `island_count` with no gap, in the order of their first pixels.
 - Given two pixels of one map, `difference_nm` answers for just those pairs, with one's `height_nm` less the other's.
 - The tilt and the heights are, to the last bit, the least-squares formulas in leveling.stet, scaled by your `nm_per_cycle`. Those see only phase differences within an island, so raising one island's unwrapped phases changes no tilt, height or difference.
 - A difference is the unwrapped phases' difference in nanometers, less the reported tilt, to within 0.001 nm. That's for up to 100,000 pixels each way, phases within 65,536 cycles of 0, a tilt of up to a cycle a pixel, and an `nm_per_cycle` from 1 to 10,000.
+
+**Figures**
+- Each listed island has the pixel count, the bounds and the peak-to-valley of just its own pixels.
+- The whole map has figures exactly when it has a measured pixel. Its count is of those pixels, and each of its peak-to-valleys is the largest of the islands' of that kind.
+
+**A fit that succeeds**
+- Just the chosen shapes have amounts.
+- The measured pixels that are on a listed island and in the circle stay measured, and keep their phases. The others are `left_out`, with no height, phase or island, and every other mark stays. Whether a pixel is in the circle is only tested.
+- The new labels follow the same rules as a measured map's. Given one of the library's maps, a fit makes no jump, and gives no difference between two pixels that had none.
+- On a new island, two pixels' difference, plus the reported tilt and shapes, is their old difference plus the old tilt, to within 0.001 nm. That's for pixels and a center within 100,000 of 0 each way, tilts of up to 10,000 nm a pixel, and heights and shapes of up to a meter.
 
 ## What's only tested
 - Fitting a cosine to four brightnesses and reading its phase, and so that real fringes give a mirror's true shape. All the frames are simulated.
@@ -106,10 +182,14 @@ The claims are on `measure` in fringes.stet, and in proved.stet. They start from
 - How reliability is scored, and how ties are broken after an island's first pixel. plain.tests compares the marks, islands and phases with a slow, plain version of `measure`.
 - That the least-squares formulas leave no mean and no slope, and give finite numbers.
 - That `min_width` parts the sides of a rough scratch, and that a large one takes about as long as a small one.
-- The CSV, the picture, and the calls from C, at up to 12 megapixels. test/hosts.sh runs hosts/c/test.c and the demo.
+- Each RMS, and each island's trimmed peak-to-valley, against a slow version that sorts.
+- That a fit's amounts are those of least squares, that it leaves no mean in any island, and that it's refused just when the terms can't be told apart.
+- That no amount or height depends on an unused pixel, or on how high an island is.
+- That listing and fitting take about as long as measuring or less, with up to six million islands.
+- The CSV, the picture, and the calls from C, at up to 12 megapixels. test/hosts.sh runs hosts/c/test.c, the demo and the example above.
 
 ## What's checked at run time
 Each of these ends the process, unless the call is made inside `fringes_TRY`.
 - That memory doesn't run out.
-- That what C passes is a value of its type, such as a map whose size matches its pixels. The library's own results always are.
+- That what C passes is a value of its type, such as a map whose size matches its pixels. A map that's listed must also have a label from 1 to `island_count` on each measured pixel. The library's own results always pass.
 - That a pixel's angle is a number. `atan2` is proved never to be given a NaN, but the prover can't see inside it.

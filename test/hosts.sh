@@ -1,5 +1,6 @@
 #!/bin/sh
-# Builds the library for C, and runs the C tests and the demo. It runs in the package's folder.
+# Builds the library for C, and runs the C tests, README.md's example and the demo. It runs in the
+# package's folder.
 set -eu
 
 stet build --lib c fringes.stet -o dist/c
@@ -21,9 +22,14 @@ compile() {
 compile test
 dist/test
 
+sed -n '/^```c$/,/^```$/p' README.md | grep -v '^```' > dist/readme.h
+compile example
+test "$(dist/example)" = "Focus 315 nm leaves an RMS of 12 nm and a peak-to-valley of 59 nm"
+
 compile demo
 cd dist
 rm -f heights.csv heights.ppm
-./demo
+./demo > demo.txt
+grep "^What's left: RMS .* on 2 islands$" demo.txt
 test "$(wc -l < heights.csv)" -eq 160001
 test "$(wc -c < heights.ppm)" -eq 480015

@@ -1,4 +1,4 @@
-// Measures a simulated mirror, and writes heights.csv and heights.ppm in the current folder.
+// Measures a simulated mirror, prints its figures, and writes heights.csv and heights.ppm in the current folder.
 #include <stdio.h>
 #include "camera.h"
 
@@ -23,6 +23,51 @@ static bool save(const char *name, const void *data, size_t size) {
   return is_saved;
 }
 
+static void complain(const char *job, fringes_Problem problem) {
+  fringes_Text reason = fringes_explain(problem);
+  fprintf(stderr, "Can't %s: %.*s\n", job, (int)reason.size, reason.data);
+  fringes_drop_Text(&reason);
+}
+
+static void print_figures(const char *title, const fringes_Listing *listing) {
+  if (!listing->figures.is_some) return;
+  fringes_Figures figures = listing->figures.value;
+  printf("%s: RMS %.1f nm, peak-to-valley %.1f nm, trimmed %.1f nm, on %zu islands\n", title, figures.rms_nm,
+         figures.peak_to_valley_nm, figures.trimmed_peak_to_valley_nm, listing->islands.size);
+}
+
+// Prints the map's figures, and then its focus and astigmatism and the figures of what they leave.
+static bool report_figures(const fringes_HeightMap *map) {
+  fringes_Listing listing = fringes_list_islands(map);
+  print_figures("As measured", &listing);
+
+  // The strut cuts the mirror in two, so take every island that's more than a speck.
+  int64_t *labels = allocate((listing.islands.size + 1) * sizeof(int64_t));
+  size_t count = 0;
+  for (size_t i = 0; i < listing.islands.size; i++) {
+    if (listing.islands.data[i].pixel_count >= listing.pixel_count / 100) labels[count++] = i + 1;
+  }
+  fringes_drop_Listing(&listing);
+
+  fringes_Circle circle = {.center_x = 200, .center_y = 200, .radius = 190};
+  fringes_Shapes shapes = {.focus = true, .astigmatism = true};
+  fringes_FitOrProblem fit = fringes_remove_shapes(map, (fringes_IntSlice){labels, count}, &circle, &shapes);
+  free(labels);
+  if (fit.kind == fringes_FitOrProblem_failed) {
+    complain("fit", fit.failed);
+    return false;
+  }
+
+  fringes_Amounts amounts = fit.ok.amounts;
+  printf("Shapes removed: focus %.1f nm, astigmatism %.1f and %.1f nm\n", amounts.focus_nm.value,
+         amounts.astigmatism_0_nm.value, amounts.astigmatism_45_nm.value);
+  listing = fringes_list_islands(&fit.ok.map);
+  print_figures("What's left", &listing);
+  fringes_drop_Listing(&listing);
+  fringes_drop_Fit(&fit.ok);
+  return true;
+}
+
 int main(void) {
   fringes_Capture capture = photograph(SIZE, SIZE, mirror, 40);
   fringes_Settings settings = fringes_default_settings();
@@ -31,9 +76,7 @@ int main(void) {
   fringes_HeightMapOrProblem result = fringes_measure(&capture, &settings);
   free_capture(&capture);
   if (result.kind == fringes_HeightMapOrProblem_failed) {
-    fringes_Text reason = fringes_explain(result.failed);
-    fprintf(stderr, "Can't measure: %.*s\n", (int)reason.size, reason.data);
-    fringes_drop_Text(&reason);
+    complain("measure", result.failed);
     return 1;
   }
 
@@ -46,6 +89,7 @@ int main(void) {
   }
   printf("%zu pixels measured on %d islands, and %zu doubtful\n", measured, (int)map->island_count, doubtful);
   printf("Tilt removed: %.2f nm a pixel across, %.2f down\n", map->tilt_x_nm, map->tilt_y_nm);
+  bool is_fitted = report_figures(map);
 
   fringes_Text csv = fringes_HeightMap_to_csv(map);
   fringes_U8List ppm = fringes_to_ppm(map);
@@ -53,5 +97,5 @@ int main(void) {
   fringes_drop_Text(&csv);
   fringes_drop_U8List(&ppm);
   fringes_drop_HeightMap(map);
-  return is_saved ? 0 : 1;
+  return is_fitted && is_saved ? 0 : 1;
 }
