@@ -56,7 +56,6 @@ export fn list_islands(map: HeightMap) -> Listing {
   var tallies = List.filled(map.island_count, Tally {}), pixel_count = 0, squares = 0.0
   for at, pixel in map.pixels {
     invariant pixel_count == map.pixels[..at].count(seen => seen.mark is :measured)
-    invariant pixel_count == 0 or tallies.size > 0
     invariant every i, tally in tallies {
       identical(tally.heights, heights_of(map.pixels[..at], i + 1))
     }

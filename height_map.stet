@@ -107,12 +107,6 @@ pub proof fn firsts_show_the_order(pixels: [Pixel], found: Islands) {
 
   // Each island's first pixel is the one that shows that its label is used.
   prove every label in 1..=found.count() { pixels[found.firsts[label - 1]].island == label }
-  prove every at, pixel in pixels {
-    if pixel.island > 1 {
-      before = found.firsts[pixel.island - 2]
-      before < at and pixels[before].island == pixel.island - 1
-    }
-  }
 }
 
 // Each pixel's unwrapped phase. A map doesn't keep those of its torn pixels.

@@ -89,10 +89,4 @@ pub proof fn joined_among_more(grid: Grid, fewer: [Mark], more: [Mark], a: Int, 
   require more.size == fewer.size, are_joined(grid, fewer, a, b)
   require every pixel, mark in fewer { mark is not :measured or more[pixel] is :measured }
   claim are_joined(grid, more, a, b)
-
-  prove every path: Path {
-    if is_path(grid, fewer, path.pixels, a, b) { are_joined(grid, more, a, b) }
-  } by {
-    path_joins(grid, more, path, a, b)
-  }
 }

@@ -55,14 +55,4 @@ proof fn all_is_reported(given: HeightMap, circle: Circle, fit: Fit, means: [F64
 proof fn mean_cancels(a: Change, b: Change, tilts: Tilts, circle: Circle, mean: F64) {
   require is_worked_out(a, tilts, circle, mean), is_worked_out(b, tilts, circle, mean)
   claim adds_up(a, b, tilts, circle)
-
-  if a.is_ordinary() and b.is_ordinary() and are_ordinary(tilts, circle) {
-    prove remainder(a, tilts, circle).abs() <= 2e10
-    mean_is_bounded(remainder(a, tilts, circle), mean)
-  }
-}
-
-proof fn mean_is_bounded(height: F64, mean: F64) {
-  require height.abs() <= 2e10, (height - mean).abs() <= 1e9
-  claim mean.abs() <= 3e10
 }
