@@ -4,7 +4,7 @@
 1. **Whole cycles.** Unwrapping changes a pixel's phase by a whole number of cycles, and nothing else.
 2. **No guidance from bad pixels.** What the camera saw at a masked, overexposed or low-contrast pixel has no effect on any other pixel. One that's marked `frames_disagree`, `residue`, `too_steep` or `too_narrow` guides nothing either. None of these joins two islands or enters the tilt.
 3. **Separate islands.** Two pixels have the same label exactly when a path of measured pixels joins them. Labels run from 1 without a gap, in the order of their first pixels.
-4. **No height across a gap.** No height difference is given between islands, and no tilt, amount or figure depends on one.
+4. **No height across a gap.** No height difference is given between islands, and no tilt, amount or figure depends on one. So a profile has heights only on its zero's island.
 5. **No hidden contradiction.** Measured neighbors are less than half a cycle apart, so every route between two pixels gives the same height difference. A pixel where that can't be done is marked, and has no height.
 6. **Clearest first.** Unwrapping starts at each island's most reliable pixel, and always goes on to the most reliable one that it can reach.
 7. **A good mirror comes back whole.** Clean fringes give the mirror's true shape, less its tilt, with nothing marked as doubtful but what's narrower than `min_width`.
@@ -12,7 +12,9 @@
 9. **No input ends the caller's program,** short of running it out of memory or breaking the header's rules.
 10. **All that's removed is reported.** On an island of a fit's new map, two pixels' difference, plus the reported tilt and shapes, is their old difference plus the old tilt, apart from rounding.
 11. **Only used pixels count.** No amount or figure depends, beyond rounding, on a pixel that the fit didn't use.
-12. **A given map never changes,** when its islands are listed or shapes are fitted to it.
+12. **A given map never changes,** when its islands are listed, shapes are fitted to it or a profile is taken.
+13. **A profile is the map's own.** Its heights are the map's, with only the zero moved. Nothing is smoothed or filled in.
+14. **A profile is the same both ways.** Swapping its start and end gives the same pixels and heights, in reverse.
 
 ## Other rules
 - The caller names the four shifts.
@@ -39,3 +41,4 @@
 - A fit is refused if some mix of its terms, whose amounts' squares sum to 1, has an RMS under about 0.0003 over the used pixels, about their islands' means.
 - A fit starts from the given map's heights, and not its phases. So a second fit reports only the shapes that the first one left, but the whole tilt.
 - A `left_out` pixel stays so in a later fit, whatever its circle.
+- A profile's point on another island than the zero's keeps the mark `measured`, but has no height, and isn't in the peak-to-valley. The call still succeeds, even if the whole line is on other islands.
