@@ -10,9 +10,11 @@ import ./grid { Grid }
 import ./height_map { HeightMap, Phases, Pixel }
 import ./islands
 import ./leveling
+import ./line { Line, Place }
 import ./narrows { with_narrows }
 import ./phase { Wrapped, cycle }
 import ./picture
+import ./profile { Profile }
 import ./reading { Fitter, Mark, Reading, mark_for }
 import ./reliability
 import ./removal { Fit, is_cut_from, is_used }
@@ -22,7 +24,7 @@ import ./shapes { Circle, Shapes }
 import ./tilt
 import ./unwrap { unwrap }
 
-pub type Problem = wrong_size | bad_shifts | bad_setting | bad_island | cannot_fit
+pub type Problem = wrong_size | bad_shifts | bad_setting | bad_island | cannot_fit | bad_pixel
 
 Problem is Shown {
   fn text(self) -> Text {
@@ -34,6 +36,7 @@ Problem is Shown {
       :bad_island => "the map has no island with that label"
       :cannot_fit =>
         "the listed islands have too few pixels in the circle to tell the tilt and the shapes apart"
+      :bad_pixel => "the start, the end or the zero is outside the map, or the zero isn't measured"
     }
   }
 }
@@ -194,6 +197,16 @@ export fn remove_shapes(map: HeightMap, labels: [Int], circle: Circle, shapes: S
   if not circle.is_in_range() { fail :bad_setting }
   if not labels.all(label => 1 <= label <= map.island_count) { fail :bad_island }
   removal.remove(map, labels, circle, shapes) else fail :cannot_fit
+}
+
+// Gives the pixels along the line from `start` to `end`, and their heights above the pixel `zero`,
+// which needn't be on the line. Only those on the zero's island have heights.
+export fn take_profile(map: HeightMap, start: Place, end: Place, zero: Place) -> Profile
+    fails Problem {
+  grid = Grid { width: map.width, height: map.height }
+  if not (start.is_in(grid) and end.is_in(grid) and zero.is_in(grid)) { fail :bad_pixel }
+  if map.pixel_at(zero).mark is not :measured { fail :bad_pixel }
+  profile.along(map, Line { grid, start, end }, map.pixel_at(zero))
 }
 
 // Unwraps the pixels that passed the screening, marks the tears, and levels what's left.

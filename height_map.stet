@@ -4,6 +4,7 @@ import ./contradictions { is_torn }
 import ./grid { Grid, max_pixels }
 import ./islands { Islands, are_joined }
 import ./leveling { Relief, relief_of }
+import ./line { Place }
 import ./narrows { is_narrow }
 import ./phase { Wrapped }
 import ./reading { Mark }
@@ -49,6 +50,12 @@ pub data HeightMap {
 
 // Returns a pixel's column and row.
 pub fn HeightMap.place_of(self, at: Size) -> (F64, F64) { (F64(at % @width), F64(at / @width)) }
+
+pub fn HeightMap.pixel_at(self, place: Place) -> Pixel {
+  require 0 <= place.column < @width, 0 <= place.row < @height
+
+  @pixels[place.row * @width + place.column]
+}
 
 pub spec fn HeightMap.grid(self) -> Grid { Grid { width: @width, height: @height } }
 

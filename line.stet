@@ -9,6 +9,11 @@ pub fn Place.is_in(self, grid: Grid) -> Bool {
   0 <= @column < grid.width and 0 <= @row < grid.height
 }
 
+pub fn Place.distance_from(self, other: Place) -> F64 {
+  (across, down) = (F64(@column) - F64(other.column), F64(@row) - F64(other.row))
+  (across * across + down * down).sqrt()
+}
+
 // A line from one pixel of a picture to another.
 pub data Line { grid: Grid, start: Place, end: Place } where start.is_in(grid) and end.is_in(grid)
 

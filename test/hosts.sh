@@ -10,7 +10,7 @@ stet build --lib c fringes.stet -o dist/c
 # it all. Freeing one tests nothing.
 if grep -E '^static inline .*\(.*fringes_(HeightMap|PixelList|PixelSlice)\b' dist/c/fringes.h |
   grep -vE '^static inline (fringes_Text |fringes_U8List |void fringes_drop_)' |
-  grep -vE ' fringes_(list_islands|remove_shapes)\('; then
+  grep -vE ' fringes_(list_islands|remove_shapes|take_profile)\('; then
   echo "That call reads a whole map to give a small answer." >&2
   exit 1
 fi
