@@ -439,6 +439,70 @@ static void test_figures_are_quick_however_many_islands(void) {
   fringes_drop_HeightMap(&map);
 }
 
+static double holed_bowl(int x, int y) { return x == 2 && y == 2 ? NAN : oval_bowl(x, y); }
+
+// The numbers are the column and row of the start, of the end and of the zero.
+static fringes_ProfileOrProblem take_profile(const fringes_HeightMap *map, const int64_t numbers[6]) {
+  fringes_Place places[3];
+  for (int k = 0; k < 3; k++) places[k] = (fringes_Place){.column = numbers[2 * k], .row = numbers[2 * k + 1]};
+  return fringes_take_profile(map, &places[0], &places[1], &places[2]);
+}
+
+static void test_a_profile_neither_changes_nor_keeps_the_given_map(void) {
+  fringes_HeightMap map = measure_nm(5, 5, holed_bowl);
+  fringes_Pixel before[25];
+  memcpy(before, map.pixels.data, sizeof before);
+  fringes_ProfileOrProblem result = take_profile(&map, (int64_t[]){0, 2, 4, 2, 1, 2});
+  EXPECT(memcmp(before, map.pixels.data, sizeof before) == 0);
+  fringes_drop_HeightMap(&map);
+
+  EXPECT(result.kind == fringes_ProfileOrProblem_ok && result.ok.points.size == 5);
+  EXPECT(result.ok.peak_to_valley_nm.is_some && is_near(result.ok.peak_to_valley_nm.value, 69));
+  fringes_Point hole = result.ok.points.data[2], last = result.ok.points.data[4];
+  EXPECT(hole.mark == fringes_Mark_masked && is_near(hole.distance, 2) && !hole.height_nm.is_some);
+  EXPECT(last.column == 4 && last.row == 2 && last.height_nm.is_some && is_near(last.height_nm.value, 69));
+  fringes_drop_Profile(&result.ok);
+}
+
+static void expect_bad_pixel(const fringes_HeightMap *map, const int64_t numbers[6]) {
+  fringes_ProfileOrProblem result = take_profile(map, numbers);
+  EXPECT(result.kind == fringes_ProfileOrProblem_failed && result.failed == fringes_Problem_bad_pixel);
+}
+
+static void test_bad_pixels_are_refused(void) {
+  fringes_HeightMap map = measure_nm(5, 5, holed_bowl);
+  const int64_t bad[][6] = {{-1, 2, 4, 2, 1, 2}, {0, 5, 4, 2, 1, 2}, {0, 2, 5, 2, 1, 2},
+                            {0, 2, 4, -1, 1, 2}, {0, 2, 4, 2, 5, 0}, {0, 2, 4, 2, 2, 2}};
+  for (int i = 0; i < 6; i++) expect_bad_pixel(&map, bad[i]);
+
+  for (int i = 0; i < 6; i++) {
+    int64_t numbers[] = {0, 2, 4, 2, 1, 2};
+    numbers[i] = INT64_MIN;
+    expect_bad_pixel(&map, numbers);
+    numbers[i] = INT64_MAX;
+    expect_bad_pixel(&map, numbers);
+  }
+  fringes_drop_HeightMap(&map);
+}
+
+static void test_a_full_size_diagonal_is_quicker_than_a_listing(void) {
+  fringes_HeightMap map = measure_nm(WIDTH, HEIGHT, whole_flat);
+  clock_t start = clock();
+  fringes_Listing listing = fringes_list_islands(&map);
+  clock_t listed = clock();
+  fringes_ProfileOrProblem result = take_profile(&map, (int64_t[]){0, 0, 3999, 2999, 0, 0});
+  EXPECT(clock() - listed <= listed - start);
+  fringes_drop_Listing(&listing);
+  fringes_drop_HeightMap(&map);
+
+  EXPECT(result.kind == fringes_ProfileOrProblem_ok && result.ok.points.size == 4000);
+  fringes_Point *points = result.ok.points.data;
+  for (int i = 0; i < 4000; i++) EXPECT(points[i].height_nm.is_some && is_near(points[i].height_nm.value, 0));
+  EXPECT(points[2000].column == 2000 && points[2000].row == 1500 && is_near(points[2000].distance, 2500));
+  EXPECT(is_near(points[3999].distance, 4998.600));
+  fringes_drop_Profile(&result.ok);
+}
+
 int main(void) {
   test_marks();
   test_differences();
@@ -457,5 +521,8 @@ int main(void) {
   test_a_shape_that_was_not_chosen_has_no_amount();
   test_neither_call_changes_or_keeps_the_given_map();
   test_figures_are_quick_however_many_islands();
+  test_a_profile_neither_changes_nor_keeps_the_given_map();
+  test_bad_pixels_are_refused();
+  test_a_full_size_diagonal_is_quicker_than_a_listing();
   puts("The C tests passed.");
 }
