@@ -1,12 +1,12 @@
 # fringes
-A library for C that turns four phase-shifted photographs of a mirror's fringes into its height map. It finds each pixel's phase, restores the whole cycles by working outward from the most reliable pixels, removes the overall tilt, and marks the spots that it doubts. It then gives the mirror's RMS and peak-to-valley, and can fit and remove focus, astigmatism, coma and spherical aberration.
+A library for C that turns four phase-shifted photographs of a mirror's fringes into its height map. It finds each pixel's phase, restores the whole cycles by working outward from the most reliable pixels, removes the overall tilt, and marks the spots that it doubts. It then gives the mirror's RMS and peak-to-valley, and its profile along a line, and can fit and remove focus, astigmatism, coma and spherical aberration.
 
 ## Try it
     stet release fringes.stet --lib c -o out
     cc -O2 -iquote out hosts/c/demo.c out/libfringes.a -lm -o out/demo
     (cd out && ./demo)
 
-The demo photographs a simulated mirror, prints its figures, and writes heights.csv and the picture heights.ppm in out/. To use a real camera, start from hosts/c/demo.c, and fill in the capture yourself:
+The demo photographs a simulated mirror, prints its figures and the peak-to-valley of one profile, and writes heights.csv and the picture heights.ppm in out/. To use a real camera, start from hosts/c/demo.c, and fill in the capture yourself:
 
 ```c
 #include "fringes.h"
@@ -83,11 +83,12 @@ out/fringes.h describes every setting and field. The defaults are for shifts of 
 | `fringes_measure` | The height map, or what was wrong with the arguments |
 | `fringes_list_islands` | Each island's size, bounds and figures, and the whole map's |
 | `fringes_remove_shapes` | The amount of each chosen shape, and a new map of what's left, which every call accepts |
+| `fringes_take_profile` | The pixels along a line, their heights above a pixel that you choose, and their peak-to-valley |
 | `fringes_Pixel_difference_nm` | How far one pixel is above another of the same map, if they're on the same island |
 | `fringes_HeightMap_to_csv` | Lines of `x,y,mark,island,height_nm` |
 | `fringes_to_ppm` | A picture, in which masked pixels are black, overexposed ones magenta, faint ones gray, other doubtful ones red, and those that a fit left out dark gray |
 
-A 12-megapixel capture takes 2 to 4 seconds on one core, and from 800 MB to 1 GB, counting the frames. Listing its islands takes up to about a second, and a fit about two. A fit's map needs another 480 MB, and listing six million islands about 900 MB. Running out of memory ends the process, unless the call is made inside `fringes_TRY`.
+A 12-megapixel capture takes 2 to 4 seconds on one core, and from 800 MB to 1 GB, counting the frames. Listing its islands takes up to about a second, a fit about two, and a profile about 0.03 seconds. A fit's map needs another 480 MB, and listing six million islands about 900 MB. Running out of memory ends the process, unless the call is made inside `fringes_TRY`.
 
 ## Reading the map
 Each pixel has a mark, and only a `measured` one has a height. The others have NaN.
@@ -140,6 +141,24 @@ Before you report a number:
 - **A small patch gives unsure amounts.** On a small part of the circle the terms look alike, so a little noise can become large amounts that cancel each other. `cannot_fit` only refuses the worst cases.
 - An amount depends on the circle, so report that too. A shape that you remove is no longer in the figures, though it's still in the mirror.
 
+## A profile along a line
+`fringes_take_profile` gives a cross-section of a measured map or a fit's. It takes three pixels, each by its column and row: the line's start, its end, and the zero of height, which needn't be on the line. It fails with `bad_pixel` if any of them is outside the map, or the zero isn't measured. See `report_profile` in hosts/c/demo.c.
+
+If the end is dx columns and dy rows from the start, and n is the larger of |dx| and |dy|, there are n + 1 points. Point i, counting from 0, is the pixel nearest to the start plus i/n of (dx, dy), and a half goes to the larger column or row. So swapping the start and the end gives the same pixels and heights, in reverse.
+
+| A point's field | Meaning |
+|-|-|
+| `column`, `row` | Its pixel |
+| `distance` | That pixel's straight distance from the start, in pixels. On a slanted line, these aren't evenly spaced |
+| `mark` | That pixel's mark |
+| `height_nm` | Its height in the map, less the zero's, or none. Nothing is smoothed or filled in, and the map's tilt and any fitted shapes stay removed |
+
+**Only points on the zero's island have heights.** One on another island is still `measured`, so test `height_nm.is_some`, and not the mark. To see the far side of a strut's shadow, take a second profile with its zero on that side, and don't compare heights between the two.
+
+The profile's `peak_to_valley_nm` is its highest height less its lowest, or none if it has no heights. **It can understate the line's,** since it leaves out the points that have none.
+
+Each point takes 48 bytes. So in a picture that's only a pixel or two across, a profile of its whole length can take longer than listing the islands.
+
 ## What's proved
 The claims are on `measure` and `remove_shapes` in fringes.stet, on `list_islands` in figures.stet, and in proved.stet. Those about measuring start from the cosine that was fitted to each pixel, the phase read from it and the pixel's reliability, which are only tested.
 
@@ -186,6 +205,7 @@ The claims are on `measure` and `remove_shapes` in fringes.stet, on `list_island
 - That a fit's amounts are those of least squares, that it leaves no mean in any island, and that it's refused just when the terms can't be told apart.
 - That no amount or height depends on an unused pixel, or on how high an island is.
 - That listing and fitting take about as long as measuring or less, with up to six million islands.
+- That a profile across a 4,000 by 3,000 map takes no longer than listing its islands.
 - The CSV, the picture, and the calls from C, at up to 12 megapixels. test/hosts.sh runs hosts/c/test.c, the demo and the example above.
 
 ## What's checked at run time

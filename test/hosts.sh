@@ -31,5 +31,6 @@ cd dist
 rm -f heights.csv heights.ppm
 ./demo > demo.txt
 grep "^What's left: RMS .* on 2 islands$" demo.txt
+grep "^Along the middle row, as measured: peak-to-valley 475.8 nm$" demo.txt
 test "$(wc -l < heights.csv)" -eq 160001
 test "$(wc -c < heights.ppm)" -eq 480015

@@ -68,6 +68,22 @@ static bool report_figures(const fringes_HeightMap *map) {
   return true;
 }
 
+// Prints the peak-to-valley along the middle row. The center is in the hole, so the zero is beside it.
+static bool report_profile(const fringes_HeightMap *map) {
+  fringes_Place start = {.column = 0, .row = 200}, end = {.column = SIZE - 1, .row = 200};
+  fringes_Place zero = {.column = 240, .row = 200};
+  fringes_ProfileOrProblem profile = fringes_take_profile(map, &start, &end, &zero);
+  if (profile.kind == fringes_ProfileOrProblem_failed) {
+    complain("take a profile", profile.failed);
+    return false;
+  }
+
+  fringes_F64OrNone range = profile.ok.peak_to_valley_nm;
+  if (range.is_some) printf("Along the middle row, as measured: peak-to-valley %.1f nm\n", range.value);
+  fringes_drop_Profile(&profile.ok);
+  return true;
+}
+
 int main(void) {
   fringes_Capture capture = photograph(SIZE, SIZE, mirror, 40);
   fringes_Settings settings = fringes_default_settings();
@@ -90,6 +106,7 @@ int main(void) {
   printf("%zu pixels measured on %d islands, and %zu doubtful\n", measured, (int)map->island_count, doubtful);
   printf("Tilt removed: %.2f nm a pixel across, %.2f down\n", map->tilt_x_nm, map->tilt_y_nm);
   bool is_fitted = report_figures(map);
+  bool is_profiled = report_profile(map);
 
   fringes_Text csv = fringes_HeightMap_to_csv(map);
   fringes_U8List ppm = fringes_to_ppm(map);
@@ -97,5 +114,5 @@ int main(void) {
   fringes_drop_Text(&csv);
   fringes_drop_U8List(&ppm);
   fringes_drop_HeightMap(map);
-  return is_fitted && is_saved ? 0 : 1;
+  return is_fitted && is_profiled && is_saved ? 0 : 1;
 }
