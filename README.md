@@ -160,11 +160,12 @@ The profile's `peak_to_valley_nm` is its highest height less its lowest, or none
 Each point takes 48 bytes. So in a picture that's only a pixel or two across, a profile of its whole length can take longer than listing the islands.
 
 ## What's proved
-The claims are on `measure` and `remove_shapes` in fringes.stet, on `list_islands` in figures.stet, and in proved.stet. Those about measuring start from the cosine that was fitted to each pixel, the phase read from it and the pixel's reliability, which are only tested.
+The claims are on `measure`, `remove_shapes` and `take_profile` in fringes.stet, on `list_islands` in figures.stet, and in proved.stet. Those about measuring start from the cosine that was fitted to each pixel, the phase read from it and the pixel's reliability, which are only tested.
 
 **Calls**
 - `fringes_measure` always ends. It fails only for a wrong size, a setting outside its range, or shifts that it refuses.
 - `fringes_list_islands` and `fringes_remove_shapes` always end. A fit fails with `bad_setting` and `bad_island` exactly as the table says, and otherwise with `cannot_fit` if no pixel is used. When else it's refused is only tested.
+- `fringes_take_profile` always ends. It fails, with `bad_pixel`, exactly when one of its pixels is outside the map or the zero isn't measured.
 - No index, sum or contract in the library's own code can fail, in any call. What can still stop one is listed under "What's checked at run time".
 
 **Marks, in a measured map**
@@ -194,6 +195,12 @@ The claims are on `measure` and `remove_shapes` in fringes.stet, on `list_island
 - The new labels follow the same rules as a measured map's. Given one of the library's maps, a fit makes no jump, and gives no difference between two pixels that had none.
 - On a new island, two pixels' difference, plus the reported tilt and shapes, is their old difference plus the old tilt, to within 0.001 nm. That's for pixels and a center within 100,000 of 0 each way, tilts of up to 10,000 nm a pixel, and heights and shapes of up to a meter.
 
+**A profile that succeeds**
+- It has the n + 1 pixels nearest to the line, in order, with a half going to the larger. Their distances are only tested.
+- Each point has its pixel's mark. If it's measured and on the zero's island, its height is its pixel's less the zero's, to the last bit, and otherwise it has none. So in one of the library's maps, it has a height exactly when a path of measured pixels joins it to the zero.
+- It has a peak-to-valley exactly when it has a height. That's the highest less the lowest, given that all are numbers.
+- Swapping the start and the end gives the same pixels, marks and heights, in reverse.
+
 ## What's only tested
 - Fitting a cosine to four brightnesses and reading its phase, and so that real fringes give a mirror's true shape. All the frames are simulated.
 - That the allowance for rounding lets a pixel pass a limit which it exactly meets.
@@ -205,7 +212,7 @@ The claims are on `measure` and `remove_shapes` in fringes.stet, on `list_island
 - That a fit's amounts are those of least squares, that it leaves no mean in any island, and that it's refused just when the terms can't be told apart.
 - That no amount or height depends on an unused pixel, or on how high an island is.
 - That listing and fitting take about as long as measuring or less, with up to six million islands.
-- That a profile across a 4,000 by 3,000 map takes no longer than listing its islands.
+- A profile's distances, and that one across a 4,000 by 3,000 map takes no longer than listing its islands.
 - The CSV, the picture, and the calls from C, at up to 12 megapixels. test/hosts.sh runs hosts/c/test.c, the demo and the example above.
 
 ## What's checked at run time

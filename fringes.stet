@@ -14,7 +14,7 @@ import ./line { Line, Place }
 import ./narrows { with_narrows }
 import ./phase { Wrapped, cycle }
 import ./picture
-import ./profile { Profile }
+import ./profile { Profile, is_peak_to_valley_of }
 import ./reading { Fitter, Mark, Reading, mark_for }
 import ./reliability
 import ./removal { Fit, is_cut_from, is_used }
@@ -203,6 +203,30 @@ export fn remove_shapes(map: HeightMap, labels: [Int], circle: Circle, shapes: S
 // which needn't be on the line. Only those on the zero's island have heights.
 export fn take_profile(map: HeightMap, start: Place, end: Place, zero: Place) -> Profile
     fails Problem {
+  claim terminates
+  claim never panics
+
+  // It fails for a pixel outside the map or a zero that isn't measured, and for nothing else.
+  claim succeeds
+    == (map.has(start.column, start.row)
+      and map.has(end.column, end.row)
+      and map.has(zero.column, zero.row)
+      and map.pixels[zero.row * map.width + zero.column].mark is :measured)
+  claim if fails { fails :bad_pixel }
+
+  // The points are the pixels nearest to the line, in order from the start.
+  claim if succeeds { result.follows(start, end) }
+
+  // Each has its pixel's mark, and on the zero's island, its pixel's height less the zero's.
+  claim if succeeds {
+    every point in result.points { point.is_read_from(map, zero) }
+  }
+
+  // The peak-to-valley is of just those heights.
+  claim if succeeds {
+    is_peak_to_valley_of(result.peak_to_valley_nm, result.points)
+  }
+
   grid = Grid { width: map.width, height: map.height }
   if not (start.is_in(grid) and end.is_in(grid) and zero.is_in(grid)) { fail :bad_pixel }
   if map.pixel_at(zero).mark is not :measured { fail :bad_pixel }

@@ -59,6 +59,10 @@ pub fn HeightMap.pixel_at(self, place: Place) -> Pixel {
 
 pub spec fn HeightMap.grid(self) -> Grid { Grid { width: @width, height: @height } }
 
+pub spec fn HeightMap.has(self, column: Int, row: Int) -> Bool {
+  0 <= column < @width and 0 <= row < @height
+}
+
 pub spec fn HeightMap.has_no_jumps(self) -> Bool {
   every a, here in @pixels {
     every b, there in @pixels {

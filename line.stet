@@ -25,6 +25,9 @@ pub fn Line.steps(self) -> Int {
 // Returns the pixel that's nearest to this many steps from the start.
 pub fn Line.place(self, step: Int) -> Place {
   require 0 <= step <= @steps()
+  claim result.is_in(@grid)
+  claim is_nearest(result.column, @start.column, @end.column, step, @steps())
+  claim is_nearest(result.row, @start.row, @end.row, step, @steps())
 
   Place {
     column: @start.column + share(@end.column - @start.column, step, @steps()),
@@ -37,8 +40,16 @@ pub fn Line.place(self, step: Int) -> Place {
 fn share(span: Int, step: Int, steps: Int) -> Int {
   require 0 <= step <= steps <= max_pixels, span.abs() <= steps
   require span.abs() == steps or span.abs() * steps <= max_pixels
+  claim is_nearest(result, 0, span, step, steps)
+  claim min(0, span) <= result <= max(0, span)
 
   // The longer span moves a whole pixel a step, and is the only one whose product could overflow.
   if span.abs() == steps { return span.sign() * step }
   (2 * span * step + steps).floor_div(2 * steps)
+}
+
+// Whether a whole number is the nearest to i / n of the way between two others, where a half goes
+// to the larger.
+pub spec fn is_nearest(whole: Int, from: Int, to: Int, i: Int, n: Int) -> Bool {
+  if n == 0 { whole == from } else { -n < 2 * ((whole - from) * n - (to - from) * i) <= n }
 }

@@ -5,11 +5,12 @@ part proofs/proved
 import ./capture { Capture }
 import ./contradictions { screen, with_contradictions }
 import ./figures { list_islands }
-import ./fringes { measure, remove_shapes }
+import ./fringes { measure, remove_shapes, take_profile }
 import ./grid { Grid }
 import ./height_map { HeightMap, Phases }
 import ./islands { are_joined }
 import ./leveling { Relief, Spot, as_float }
+import ./line { Place }
 import ./narrows { with_narrows }
 import ./phase
 import ./reading { Fitter, Mark, Reading, has_contrast }
@@ -313,4 +314,45 @@ pub proof fn a_map_with_true_islands_can_be_listed(map: HeightMap) {
   }
 
   claim every island in list_islands(map).islands { island.pixel_count > 0 }
+}
+
+// No profile shows a step that nobody measured: in one of the library's maps, a point has a height
+// exactly when a path of measured pixels joins it to the zero.
+pub proof fn a_profile_gives_no_height_across_a_gap(
+  map: HeightMap,
+  start: Place,
+  end: Place,
+  zero: Place,
+) {
+  require map.has_true_islands()
+  claim if take_profile(map, start, end, zero) returns profile {
+    every point in profile.points {
+      (point.height_nm is not none) == are_joined(
+        map.grid(),
+        map.marks(),
+        zero.row * map.width + zero.column,
+        point.row * map.width + point.column,
+      )
+    }
+  }
+}
+
+// Swapping the start and the end gives the same pixels, marks and heights, in reverse.
+pub proof fn a_profile_is_the_same_both_ways(
+  map: HeightMap,
+  start: Place,
+  end: Place,
+  zero: Place,
+) {
+  claim if take_profile(map, start, end, zero) returns forward {
+    if take_profile(map, end, start, zero) returns back {
+      back.points.size == forward.points.size and every i, here in forward.points {
+        there = back.points[forward.points.size - 1 - i]
+        here.column == there.column
+          and here.row == there.row
+          and here.mark == there.mark
+          and identical(here.height_nm, there.height_nm)
+      }
+    }
+  }
 }
