@@ -160,45 +160,55 @@ The profile's `peak_to_valley_nm` is its highest height less its lowest, or none
 Each point takes 48 bytes. So in a picture that's only a pixel or two across, a profile of its whole length can take longer than listing the islands.
 
 ## What's proved
-The claims are on `measure`, `remove_shapes` and `take_profile` in fringes.stet, on `list_islands` in figures.stet, and in proved.stet. Those about measuring start from the cosine that was fitted to each pixel, the phase read from it and the pixel's reliability, which are only tested.
+The claims are on `measure`, `remove_shapes` and `take_profile` in fringes.stet, on `list_islands` in figures.stet, and in proved.stet. They're about maps that the library made, and that you haven't edited. Three gaps are shared by many of them:
+- **They don't prove that a height is the mirror's true one.** Reading a pixel's phase, contrast and misfit from its frames is only tested, and so is scoring its reliability. Even a right phase can't show a step of over half a cycle, which reads as a smaller one, often with no mark.
+- That heights, tilts and amounts are finite numbers is only tested. The rules on peak-to-valleys, and those that hold to within 0.001 nm, take that for granted.
+- They're about the Stet source. The calls from C are only tested.
 
 **Calls**
-- `fringes_measure` always ends. It fails only for a wrong size, a setting outside its range, or shifts that it refuses.
-- `fringes_list_islands` and `fringes_remove_shapes` always end. A fit fails with `bad_setting` and `bad_island` exactly as the table says, and otherwise with `cannot_fit` if no pixel is used. When else it's refused is only tested.
-- `fringes_take_profile` always ends. It fails, with `bad_pixel`, exactly when one of its pixels is outside the map or the zero isn't measured.
-- No index, sum or contract in the library's own code can fail, in any call. What can still stop one is listed under "What's checked at run time".
+- Measuring, listing, fitting and taking a profile always end.
+- `fringes_measure` fails only for a wrong size, a setting outside its range, or shifts that it refuses. Which shifts those are is only tested.
+- A fit fails with `bad_setting` and `bad_island` exactly as the table says, and otherwise with `cannot_fit` if no pixel is used. When else it's refused is only tested.
+- A profile fails, with `bad_pixel`, exactly when one of its three pixels is outside the map or the zero isn't measured.
+- The library's own code never indexes out of range or overflows a whole number. What can still stop a call is listed under "What's checked at run time".
 
 **Marks, in a measured map**
-- A pixel is `masked`, `overexposed`, `low_contrast`, `frames_disagree`, `residue`, `too_steep` or `too_narrow` exactly when your mask and your settings say so, with an allowance of a trillionth for rounding in the fit. Every other pixel is `measured` or `torn`.
-- No measured pixel has `top_count` or more in any frame. Each one lies in a square of measured or torn pixels, `min_width` each way. A `min_width` of 1 marks nothing.
-- A pixel is `torn` exactly when unwrapping left it half a cycle or more from a neighbor. So measured neighbors are closer than that, and a pixel that isn't measured has no height, phase or island.
-- Take an island as it is before tears are marked. If some surface without such jumps has its phases, it isn't torn, and it gets that surface's shape. If the phases show a surface with no step as large as `max_step`, every pixel that could be read is measured, unless it lies in no square of such pixels, `min_width` each way.
+- A pixel is `masked`, `overexposed`, `low_contrast`, `frames_disagree`, `residue`, `too_steep` or `too_narrow` exactly when it meets that mark's rule, under your mask and settings. It may miss a limit on contrast or misfit by a trillionth, to allow for rounding. Every other pixel is `measured` or `torn`.
+- No measured pixel has `top_count` or more in any frame.
+- Each measured pixel lies in a square of measured or torn pixels, `min_width` each way. Two such squares can still touch along just one pixel, and so join two areas. A `min_width` of 1 marks nothing.
+- A pixel is `torn` exactly when unwrapping left it half a cycle or more from a neighbor. So measured neighbors are always closer than that.
+- A pixel that isn't measured has no height, phase or island.
 
 **Unwrapping**
+
+Here an island is taken as it was before any tear was marked.
 - A measured pixel's unwrapped phase is the phase read from its own frames, plus a whole number of cycles.
-- Each island, before tears are marked, starts at its most reliable pixel, and always goes on to the most reliable one beside those that are done, which follows its most reliable finished neighbor.
+- Each island starts at its most reliable pixel. The next pixel is always the most reliable one beside those that are done, and it counts its cycles from its most reliable neighbor among them.
+- If whole cycles can be added to an island's phases so that every step is under half a cycle, unwrapping finds that shape, and tears nothing there.
+- If that can be done in the whole picture with every step under `max_step` too, no pixel is `residue`, `too_steep` or `torn`.
 - Changing the frames at masked pixels, or at `overexposed` or `low_contrast` pixels that keep that mark, changes nothing in the map. Nor does changing them at `frames_disagree`, `residue`, `too_steep` or `too_narrow` pixels, as long as every pixel keeps its mark. This leaves out `torn` pixels, since a tear is found by unwrapping through it.
 
 **Islands and heights, in a measured map**
 - Two measured pixels have the same island exactly when a path of measured pixels joins them. The labels run from 1 to `island_count` with no gap, in the order of their first pixels.
-- Given two pixels of one map, `difference_nm` answers for just those pairs, with one's `height_nm` less the other's.
-- The tilt and the heights are, to the last bit, the least-squares formulas in leveling.stet, scaled by your `nm_per_cycle`. Those see only phase differences within an island, so raising one island's unwrapped phases changes no tilt, height or difference.
-- A difference is the unwrapped phases' difference in nanometers, less the reported tilt, to within 0.001 nm. That's for up to 100,000 pixels each way, phases within 65,536 cycles of 0, a tilt of up to a cycle a pixel, and an `nm_per_cycle` from 1 to 10,000.
+- Two pixels of one map have a `difference_nm` exactly when they're on the same island. It's one's `height_nm` less the other's.
+- The tilt and the heights follow the formulas in leveling.stet, scaled by your `nm_per_cycle`. That those formulas leave no mean and no slope is only tested.
+- Raising all of one island's unwrapped phases by the same amount changes no tilt, height or difference.
+- Two pixels' difference is that of their unwrapped phases, in nanometers, less the reported tilt, to within 0.001 nm. That's for up to 100,000 pixels each way, phases within 65,536 cycles of 0, a tilt of up to a cycle a pixel, and an `nm_per_cycle` from 1 to 10,000.
 
 **Figures**
-- Each listed island has the pixel count, the bounds and the peak-to-valley of just its own pixels.
-- The whole map has figures exactly when it has a measured pixel. Its count is of those pixels, and each of its peak-to-valleys is the largest of the islands' of that kind.
+- Each listed island has the pixel count, the bounds and the peak-to-valley of just its own pixels. Its RMS and trimmed peak-to-valley are only tested.
+- The whole map has figures exactly when it has a measured pixel. Its count is of those pixels, and each of its two peak-to-valleys is the largest of the islands'. Its RMS is only tested.
 
 **A fit that succeeds**
-- Just the chosen shapes have amounts.
-- The measured pixels that are on a listed island and in the circle stay measured, and keep their phases. The others are `left_out`, with no height, phase or island, and every other mark stays. Whether a pixel is in the circle is only tested.
-- The new labels follow the same rules as a measured map's. Given one of the library's maps, a fit makes no jump, and gives no difference between two pixels that had none.
-- On a new island, two pixels' difference, plus the reported tilt and shapes, is their old difference plus the old tilt, to within 0.001 nm. That's for pixels and a center within 100,000 of 0 each way, tilts of up to 10,000 nm a pixel, and heights and shapes of up to a meter.
+- Just the chosen shapes have amounts. That they're the best-fitting amounts is only tested.
+- The measured pixels that are on a listed island and in the circle stay measured, and keep their phases. Other measured pixels become `left_out`, with no height, phase or island, and every other mark stays. Whether a pixel is in the circle is only tested.
+- The new labels follow the same rules as a measured map's. Measured neighbors' phases stay under half a cycle apart, and two pixels that had no difference still have none.
+- All that's removed is reported. On a new island, two pixels' difference, plus the reported tilt and shapes, is their old difference plus the old tilt, to within 0.001 nm. That's for pixels and a center within 100,000 of 0 each way, tilts of up to 10,000 nm a pixel, and heights and shapes of up to a meter, both before the fit and after it.
 
 **A profile that succeeds**
-- It has the n + 1 pixels nearest to the line, in order, with a half going to the larger. Their distances are only tested.
-- Each point has its pixel's mark. If it's measured and on the zero's island, its height is its pixel's less the zero's, to the last bit, and otherwise it has none. So in one of the library's maps, it has a height exactly when a path of measured pixels joins it to the zero.
-- It has a peak-to-valley exactly when it has a height. That's the highest less the lowest, given that all are numbers.
+- It has the n + 1 pixels nearest to the line, in order, with a half going to the larger column or row. Their distances are only tested.
+- Each point has its pixel's mark. It has a height exactly when a path of measured pixels joins it to the zero, and that height is its pixel's less the zero's.
+- It has a peak-to-valley exactly when some point has a height. That's the highest of those heights less the lowest.
 - Swapping the start and the end gives the same pixels, marks and heights, in reverse.
 
 ## What's only tested
