@@ -23,3 +23,23 @@ None of these breaks a written rule, but each can put a wrong number in a report
    - A noisy patch of a flat, of radius 40 in a circle of 140, was fitted with 28 nm of focus.
 
 Also seen, and harmless: at 12,000,000 by 1, a whole row's profile takes 0.8 s against 0.5 s for listing, as README.md says. Listing six million islands took 1.4 to 2 s, where it says about one.
+
+## 2027-01-07, at da85be6
+**No bug found.** This looked where the review above didn't, again through the C release and from callers that aren't committed.
+
+### Tried
+- Faults of a whole frame: a wrong shift, a jolt, a brighter frame, a repeated frame, and frames out of order. Also a dark, noisy surround, close shifts, dust at six levels of noise, and a scratch that leaves a clean neck.
+- 6,000 drawn captures, each flipped both ways, transposed, padded with masked pixels, and with its frames reordered. Tears aside, marks and heights agreed, except in seven flips that had a step of exactly half a cycle. Such a step can be a `residue` one way round and only `too_steep` the other, which is harmless.
+- At 12 megapixels, seven maps full of ties or in awkward orders, whose trimmed peak-to-valleys matched a sort, and fits of known shapes on rings and off-center circles. At 151 megapixels, a bowl came back to within 0.01 nm in 39 s, and its CSV of 4.6 GB had every line.
+- Other hosts: a locale with decimal commas, other rounding modes, floating-point traps, read-only frames between guard pages, a 96 KB stack, maps freed on another thread, 10,000 rounds of calls, and valgrind. The answers stayed the same, and memory didn't grow. The header compiles as C99 and C++, and links statically and into a shared library.
+- README.md's example on deep, steeply tilted and cropped mirrors, a map marked by hand, and the demo on a full disk.
+
+### For the owner to decide
+None of these breaks a written rule, but each can put a wrong number in a report. The worst are first. Pictures are 300 by 300, with a background of 1,800, an amplitude of 1,000, and a tilt of a cycle in 50 columns. A round mirror has radius 140, and settings are the defaults unless named.
+
+1. **Noise beside the rim joins the mirror's own island, and sets its peak-to-valley.** Take a round flat on a dark surround of 60 counts, with Gaussian noise of 10 counts everywhere, and a mask that's 2 pixels too wide. In 20 captures its island's peak-to-valley was 361 to 663 nm, where the flat's own pixels give 3. It was 230 to 292 with `min_width` 5, and 3 to 119 with `min_amplitude` 30. Both together gave 3, but up to 112 with no mask. With no mask and the defaults, even the whole map's trimmed figure was 355 to 620. README.md names only tiny islands and false joins. Should it say to mask inside the rim, and should its example and the demo set `min_amplitude`?
+2. **A shape that isn't chosen can be reported as one that is.** Take 300 nm of pure focus, on a round mirror with a central hole of radius 49. Choosing only `spherical` gives 184 nm of it. That's -1 with no hole, and 0 with `focus` chosen too. It's the right least-squares answer, but telescope mirrors have such holes. Should "Before you report a number" warn of it?
+3. **README.md's example prints less focus for a deeper mirror.** Round, untilted mirrors with 3,724, 5,320 and 13,300 nm of focus print 3,724, 2,607 and 1,032, each with an RMS of 0. The `too_steep` band shrinks the island and so the circle, which the example doesn't print, though README.md says to report it. Should it print the circle?
+4. **A fault in a whole frame often earns no mark,** though README.md gives a vibration as a cause of `frames_disagree`. On a flat that fills the picture, a second frame that's 45 degrees late leaves a ripple of 21 nm from peak to valley. One that's 30% brighter leaves 27 nm, and shifts that are all 10% too large leave 8 nm. Every pixel is `measured`. If the second frame repeats the first, 56% of a round mirror is marked, but the rest flatters it: 100 nm of focus lists an RMS of 9, where the truth is 58. Should the default `max_misfit` be lower, or README.md say so?
+5. **With close shifts, "a few times the camera's noise" is too low for `min_amplitude`.** Take point 1's surround alone, with no fringes anywhere, and `min_amplitude` 30. Shifts 90 degrees apart leave 9 of its 90,000 pixels `measured`. At 45 degrees apart that's 7,695, and at 30 it's 16,289. Should the advice allow for the shifts?
+6. **A pixel that's marked by hand stays in the tilt.** Take 100 by 100, with its last 20 rows raised by 0.2 cycles, and mark those rows `masked` in the map. A column's profile then spans 48 nm, where masking them in the capture gives 0. A fit gives the same answer either way. NOTES.md allows for marking by hand. Should it say to fit or measure again afterward?
