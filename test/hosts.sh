@@ -24,7 +24,7 @@ dist/test
 
 sed -n '/^```c$/,/^```$/p' README.md | grep -v '^```' > dist/readme.h
 compile example
-test "$(dist/example)" = "Focus 315 nm leaves an RMS of 12 nm and a peak-to-valley of 59 nm"
+dist/example
 
 compile demo
 cd dist

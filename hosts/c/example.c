@@ -1,6 +1,95 @@
-// Runs README.md's example, which test/hosts.sh copies to dist/readme.h, on a bowl with no mask.
-#include "camera.h"
+// Tests README.md's example, which test/hosts.sh copies to dist/readme.h. That comes first, so
+// that it can't lean on another file's headers.
 #include "../../dist/readme.h"
+
+#include <string.h>
+#include <unistd.h>
+#include "camera.h"
+
+// What the example wrote in its last run, to standard output and to standard error.
+static char printed[1000], complaint[1000];
+
+#define EXPECT(condition) \
+  do { \
+    if (!(condition)) { \
+      fprintf(stderr, "%s:%d: failed: %s\nThe example wrote:\n%s%s", __FILE__, __LINE__, #condition, printed, complaint); \
+      exit(1); \
+    } \
+  } while (0)
+
+// A stream that's been sent to a temporary file.
+typedef struct {
+  FILE *stream, *file;
+  int original;
+} Diversion;
+
+static Diversion divert(FILE *stream) {
+  fflush(stream);
+  Diversion diversion = {stream, tmpfile(), dup(fileno(stream))};
+  EXPECT(diversion.file && diversion.original >= 0 && dup2(fileno(diversion.file), fileno(stream)) >= 0);
+  return diversion;
+}
+
+// Puts the stream back, and reads what was written to it.
+static void restore(Diversion diversion, char *text, size_t size) {
+  fflush(diversion.stream);
+  EXPECT(dup2(diversion.original, fileno(diversion.stream)) >= 0);
+  close(diversion.original);
+  rewind(diversion.file);
+  text[fread(text, 1, size - 1, diversion.file)] = 0;
+  fclose(diversion.file);
+}
+
+static void run_on(fringes_Capture capture) {
+  const uint16_t *frames[4];
+  for (int k = 0; k < 4; k++) frames[k] = capture.frames.data[k].data;
+  Diversion output = divert(stdout), errors = divert(stderr);
+  report(capture.width, capture.height, frames, capture.mask.data);
+  restore(errors, complaint, sizeof complaint);
+  restore(output, printed, sizeof printed);
+}
+
+enum { SIZE = 300, AREA = SIZE * SIZE };
+
+// The picture that a test builds, and the mirror in it.
+static uint16_t frames[4][AREA];
+static uint8_t mask[AREA];
+static const fringes_Circle rim = {150, 150, 140};
+
+static void run(void) {
+  fringes_Capture capture = {.width = SIZE, .height = SIZE, .mask = {mask, AREA}};
+  for (int k = 0; k < 4; k++) capture.frames.data[k] = (fringes_U16Slice){frames[k], AREA};
+  run_on(capture);
+}
+
+static bool is_in(fringes_Circle circle, int at) {
+  return pow(at % SIZE - circle.center_x, 2) + pow(at / SIZE - circle.center_y, 2) <= pow(circle.radius, 2);
+}
+
+// In nanometers. The tilt is for each column.
+typedef struct {
+  double focus, astigmatism, tilt;
+} Figure;
+
+static void expose(int at, fringes_Circle circle, Figure figure) {
+  int x = at % SIZE, y = at / SIZE;
+  double u = (x - circle.center_x) / circle.radius, v = (y - circle.center_y) / circle.radius;
+  double nm = figure.focus * (2 * u * u + 2 * v * v - 1) + figure.astigmatism * (u * u - v * v) + figure.tilt * x;
+  for (int k = 0; k < 4; k++) frames[k][at] = lround(1800 + 1000 * cos(2 * M_PI * (nm / 266 + k / 4.0)));
+}
+
+static void darken(int at) {
+  for (int k = 0; k < 4; k++) frames[k][at] = 60;
+}
+
+// All outside the rim is dark, and masked.
+static void photograph_mirror(Figure figure) {
+  for (int at = 0; at < AREA; at++) {
+    mask[at] = is_in(rim, at);
+    if (mask[at]) expose(at, rim, figure);
+    else darken(at);
+  }
+}
 
 // 315 nm of focus hide 30 nm of astigmatism, which has an RMS of 12 nm. All around is noise.
 static Spot bowl(int x, int y) {
@@ -10,10 +99,37 @@ static Spot bowl(int x, int y) {
   return (Spot){.cycles = rand() / (double)RAND_MAX, .contrast = q < 1.1 ? 0 : 0.8};
 }
 
-int main(void) {
+static void test_a_bowl_with_no_mask(void) {
   fringes_Capture capture = photograph(300, 240, bowl, 0);
-  const uint16_t *frames[4];
-  for (int k = 0; k < 4; k++) frames[k] = capture.frames.data[k].data;
-  report(300, 240, frames, capture.mask.data);
+  run_on(capture);
   free_capture(&capture);
+  EXPECT(!strcmp(printed, "Focus 315 nm leaves an RMS of 12 nm and a peak-to-valley of 59 nm\n"));
+}
+
+static void test_struts_do_not_change_the_figures(void) {
+  for (int struts = 0; struts <= 2; struts++) {
+    photograph_mirror((Figure){.focus = 315, .astigmatism = 30});
+    for (int at = 0; at < AREA; at++) {
+      if ((struts >= 1 && abs(at % SIZE - 150) <= 2) || (struts == 2 && abs(at / SIZE - 150) <= 2)) mask[at] = 0;
+    }
+    run();
+    EXPECT(strstr(printed, "Focus 315 nm leaves an RMS of 12 nm and a peak-to-valley of 59 nm\n"));
+  }
+}
+
+static void test_a_deep_mirror_has_its_whole_focus(void) {
+  photograph_mirror((Figure){.focus = 4000});
+  run();
+  EXPECT(strstr(printed, "Focus 4000 nm leaves an RMS of 0 nm"));
+
+  photograph_mirror((Figure){.focus = 5000});
+  run();
+  EXPECT(strstr(printed, "Focus 5000 nm leaves an RMS of 0 nm"));
+}
+
+int main(void) {
+  test_a_bowl_with_no_mask();
+  test_struts_do_not_change_the_figures();
+  test_a_deep_mirror_has_its_whole_focus();
+  puts("The example's tests passed.");
 }
