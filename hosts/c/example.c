@@ -40,13 +40,33 @@ static void restore(Diversion diversion, char *text, size_t size) {
   fclose(diversion.file);
 }
 
-static void run_on(fringes_Capture capture) {
+static void run_on(fringes_Capture capture, fringes_Circle circle) {
+  (void)circle;  // The example doesn't take it yet.
   const uint16_t *frames[4];
   for (int k = 0; k < 4; k++) frames[k] = capture.frames.data[k].data;
   Diversion output = divert(stdout), errors = divert(stderr);
   report(capture.width, capture.height, frames, capture.mask.data);
   restore(errors, complaint, sizeof complaint);
   restore(output, printed, sizeof printed);
+}
+
+// Expects the figures to be followed by just this account of what they cover.
+static void expect_coverage(fringes_Circle circle, int islands, int percent, bool warns) {
+  char expected[500];
+  snprintf(expected, sizeof expected,
+           "Circle: center (%.15g, %.15g), radius %.15g\n"
+           "The fit used %d%% of its unmasked pixels, on %d island%s\n%s",
+           circle.center_x, circle.center_y, circle.radius, percent, islands, islands == 1 ? "" : "s",
+           warns ? "Warning: these figures are for only part of the mirror\n" : "");
+  const char *end_of_figures = strchr(printed, '\n');
+  EXPECT(end_of_figures && !strcmp(end_of_figures + 1, expected) && !*complaint);
+}
+
+// Expects the figures to begin with this focus, and to leave nothing.
+static void expect_pure_focus(int nm) {
+  char expected[100];
+  snprintf(expected, sizeof expected, "Focus %d nm leaves an RMS of 0 nm", nm);
+  EXPECT(strstr(printed, expected) == printed);
 }
 
 enum { SIZE = 300, AREA = SIZE * SIZE };
@@ -56,10 +76,10 @@ static uint16_t frames[4][AREA];
 static uint8_t mask[AREA];
 static const fringes_Circle rim = {150, 150, 140};
 
-static void run(void) {
+static void run(fringes_Circle circle) {
   fringes_Capture capture = {.width = SIZE, .height = SIZE, .mask = {mask, AREA}};
   for (int k = 0; k < 4; k++) capture.frames.data[k] = (fringes_U16Slice){frames[k], AREA};
-  run_on(capture);
+  run_on(capture, circle);
 }
 
 static bool is_in(fringes_Circle circle, int at) {
@@ -101,7 +121,7 @@ static Spot bowl(int x, int y) {
 
 static void test_a_bowl_with_no_mask(void) {
   fringes_Capture capture = photograph(300, 240, bowl, 0);
-  run_on(capture);
+  run_on(capture, (fringes_Circle){150, 120, 100});
   free_capture(&capture);
   EXPECT(!strcmp(printed, "Focus 315 nm leaves an RMS of 12 nm and a peak-to-valley of 59 nm\n"));
 }
@@ -112,22 +132,84 @@ static void test_struts_do_not_change_the_figures(void) {
     for (int at = 0; at < AREA; at++) {
       if ((struts >= 1 && abs(at % SIZE - 150) <= 2) || (struts == 2 && abs(at / SIZE - 150) <= 2)) mask[at] = 0;
     }
-    run();
+    run(rim);
     EXPECT(strstr(printed, "Focus 315 nm leaves an RMS of 12 nm and a peak-to-valley of 59 nm\n"));
   }
 }
 
 static void test_a_deep_mirror_has_its_whole_focus(void) {
   photograph_mirror((Figure){.focus = 4000});
-  run();
-  EXPECT(strstr(printed, "Focus 4000 nm leaves an RMS of 0 nm"));
+  run(rim);
+  expect_pure_focus(4000);
 
   photograph_mirror((Figure){.focus = 5000});
-  run();
-  EXPECT(strstr(printed, "Focus 5000 nm leaves an RMS of 0 nm"));
+  run(rim);
+  expect_pure_focus(5000);
+}
+
+static int between(int low, int high) { return low + rand() % (high - low + 1); }
+
+enum { DARK = -1, MASKED = -2, MAX_STRIPS = SIZE / 5 };
+
+// Cuts the columns or the rows into numbered strips, with a DARK or MASKED bar between each two.
+// No strip is narrower than the example's `min_width`.
+static void draw_bars(int strips[SIZE]) {
+  int widest = between(40, SIZE);
+  for (int at = 0, strip = 0; at < SIZE;) {
+    for (int n = between(5, widest); n > 0 && at < SIZE; n--) strips[at++] = strip;
+    int bar = rand() % 2 ? DARK : MASKED;
+    for (int n = between(1, 12); n > 0 && at < SIZE - 5; n--) strips[at++] = bar;
+    if (strips[at - 1] == bar) strip++;  // Near the end, there's no room for one.
+  }
+}
+
+// Bars cut a mirror into panes. Each is an island, so what the fit should use is known from the
+// drawing alone. The mirror fills the picture, and the circle may overhang it.
+static void test_any_broken_mirror_has_its_true_focus_and_coverage(void) {
+  enum { DRAWS = 200 };
+  int warnings = 0;
+  for (int seed = 1; seed <= DRAWS; seed++) {
+    srand(seed);
+    fringes_Circle circle = {between(400, 800) / 4.0, between(400, 800) / 4.0, between(280, 640) / 4.0};
+    int focus = between(-450, 450), columns[SIZE], rows[SIZE];
+    Figure figure = {.focus = focus, .tilt = between(-10, 10)};
+    draw_bars(columns);
+    draw_bars(rows);
+
+    struct { int whole, in_circle; } panes[MAX_STRIPS * MAX_STRIPS] = {0};
+    int lit = 0, unmasked = 0;
+    for (int at = 0; at < AREA; at++) {
+      int column = columns[at % SIZE], row = rows[at / SIZE];
+      mask[at] = column != MASKED && row != MASKED;
+      unmasked += mask[at] && is_in(circle, at);
+      if (column < 0 || row < 0) {
+        darken(at);
+        continue;
+      }
+      expose(at, circle, figure);
+      lit++;
+      panes[row * MAX_STRIPS + column].whole++;
+      panes[row * MAX_STRIPS + column].in_circle += is_in(circle, at);
+    }
+
+    int used = 0, islands = 0;
+    for (int i = 0; i < MAX_STRIPS * MAX_STRIPS; i++) {
+      if (100 * panes[i].whole < lit) continue;
+      used += panes[i].in_circle;
+      islands += panes[i].in_circle > 0;
+    }
+
+    run(circle);
+    bool warns = 10 * used < 9 * unmasked;
+    expect_pure_focus(focus);
+    expect_coverage(circle, islands, (200 * used + unmasked) / (2 * unmasked), warns);
+    warnings += warns;
+  }
+  EXPECT(warnings > DRAWS / 10 && warnings < DRAWS - DRAWS / 10);
 }
 
 int main(void) {
+  test_any_broken_mirror_has_its_true_focus_and_coverage();
   test_a_bowl_with_no_mask();
   test_struts_do_not_change_the_figures();
   test_a_deep_mirror_has_its_whole_focus();
