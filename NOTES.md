@@ -1,5 +1,8 @@
 # Notes
 
+## Open questions
+- Should README.md's example warn when its circle runs off the picture? Its share is of the circle's unmasked pixels, and only those in the picture are counted. So a cropped mirror can print 100%, as one that's mostly masked does.
+
 ## Rules that must always hold
 1. **Whole cycles.** Unwrapping changes a pixel's phase by a whole number of cycles, and nothing else.
 2. **No guidance from bad pixels.** What the camera saw at a masked, overexposed or low-contrast pixel has no effect on any other pixel. One that's marked `frames_disagree`, `residue`, `too_steep` or `too_narrow` guides nothing either. None of these joins two islands or enters the tilt.
@@ -15,6 +18,7 @@
 12. **A given map never changes,** when its islands are listed, shapes are fitted to it or a profile is taken.
 13. **A profile is the map's own.** Its heights are the map's, with only the zero moved. Nothing is smoothed or filled in.
 14. **A profile is the same both ways.** Swapping its start and end gives the same pixels and heights, in reverse.
+15. **The example says what it covers.** README.md's example never prints figures without its circle, its islands and the share of the mirror that they're for.
 
 ## Other rules
 - The caller names the four shifts.
@@ -42,3 +46,4 @@
 - A fit starts from the given map's heights, and not its phases. So a second fit reports only the shapes that the first one left, but the whole tilt.
 - A `left_out` pixel stays so in a later fit, whatever its circle.
 - A profile's point on another island than the zero's keeps the mark `measured`, but has no height, and isn't in the peak-to-valley. The call still succeeds, even if the whole line is on other islands.
+- The example judges its share against 90% before rounding, so it can print 90% and warn. The warning goes to standard output, with the figures.

@@ -19,28 +19,31 @@ static void complain(fringes_Problem problem) {
   fringes_drop_Text(&reason);
 }
 
-// Takes the largest island to be a round mirror, and prints its figures with the focus removed.
-static void print_figures(const fringes_HeightMap *map) {
+// Counts the unmasked pixels that are inside the circle or on it, as a fit judges that.
+static int64_t count_unmasked(const fringes_HeightMap *map, fringes_Circle circle) {
+  double reach = circle.radius + 1e-15 * (circle.radius + fabs(circle.center_x) + fabs(circle.center_y));
+  int64_t count = 0;
+  for (size_t i = 0; i < map->pixels.size; i++) {
+    double across = i % map->width - circle.center_x, down = i / map->width - circle.center_y;
+    bool is_inside = across * across + down * down <= reach * reach;
+    if (is_inside && map->pixels.data[i].mark != fringes_Mark_masked) count++;
+  }
+  return count;
+}
+
+// Prints the mirror's figures with the focus removed, and how much of the mirror they cover.
+static void print_figures(const fringes_HeightMap *map, fringes_Circle circle) {
+  // Struts cut a mirror up, so take every island that has a hundredth of the measured pixels.
   fringes_Listing listing = fringes_list_islands(map);
-  fringes_Island mirror = {0};
-  int64_t label = 0;  // With no island, the fit refuses this.
+  int64_t labels[100];  // No more islands than this can be so large.
+  size_t count = 0;
   for (size_t i = 0; i < listing.islands.size; i++) {
-    if (listing.islands.data[i].pixel_count > mirror.pixel_count) {
-      mirror = listing.islands.data[i];
-      label = i + 1;
-    }
+    if (100 * listing.islands.data[i].pixel_count >= listing.pixel_count) labels[count++] = i + 1;
   }
   fringes_drop_Listing(&listing);
 
-  // The extra pixel of radius takes in a ragged edge.
-  fringes_Bounds box = mirror.bounds;
-  fringes_Circle circle = {
-      .center_x = (box.first_column + box.last_column) / 2.0,
-      .center_y = (box.first_row + box.last_row) / 2.0,
-      .radius = fmax(box.last_column - box.first_column, box.last_row - box.first_row) / 2 + 1,
-  };
   fringes_Shapes shapes = {.focus = true};
-  fringes_FitOrProblem fit = fringes_remove_shapes(map, (fringes_IntSlice){&label, 1}, &circle, &shapes);
+  fringes_FitOrProblem fit = fringes_remove_shapes(map, (fringes_IntSlice){labels, count}, &circle, &shapes);
   if (fit.kind == fringes_FitOrProblem_failed) {
     complain(fit.failed);
     return;
@@ -48,14 +51,20 @@ static void print_figures(const fringes_HeightMap *map) {
 
   listing = fringes_list_islands(&fit.ok.map);
   fringes_Figures left = listing.figures.value;  // A fit's map always has an island.
+  double percent = 100.0 * listing.pixel_count / count_unmasked(map, circle);
   printf("Focus %.0f nm leaves an RMS of %.0f nm and a peak-to-valley of %.0f nm\n",
          fit.ok.amounts.focus_nm.value, left.rms_nm, left.peak_to_valley_nm);
+  printf("Circle: center (%.15g, %.15g), radius %.15g\n", circle.center_x, circle.center_y, circle.radius);
+  printf("The fit used %ld%% of its unmasked pixels, on %zu island%s\n", lround(percent),
+         listing.islands.size, listing.islands.size == 1 ? "" : "s");
+  if (percent < 90) puts("Warning: these figures are for only part of the mirror");
   fringes_drop_Listing(&listing);
   fringes_drop_Fit(&fit.ok);
 }
 
 // Each frame has width * height brightnesses, row by row. The mask is 0 where there's no mirror.
-void report(int width, int height, const uint16_t *frames[4], const uint8_t *mask) {
+// The circle is the mirror's rim, in pixels.
+void report(int width, int height, const uint16_t *frames[4], const uint8_t *mask, fringes_Circle circle) {
   size_t size = (size_t)width * height;
   fringes_Capture capture = {.width = width, .height = height, .mask = {mask, size}};
   for (int k = 0; k < 4; k++) capture.frames.data[k] = (fringes_U16Slice){frames[k], size};
@@ -71,10 +80,12 @@ void report(int width, int height, const uint16_t *frames[4], const uint8_t *mas
     return;
   }
 
-  print_figures(&result.ok);
+  print_figures(&result.ok, circle);
   fringes_drop_HeightMap(&result.ok);
 }
 ```
+
+The example's percentage is of what the camera saw and your mask let through. So it doesn't fall for a part of the mirror that's masked, or outside the picture.
 
 out/fringes.h describes every setting and field. The defaults are for shifts of 0, 90, 180 and 270 degrees, a helium-neon laser and a 16-bit camera.
 

@@ -41,11 +41,10 @@ static void restore(Diversion diversion, char *text, size_t size) {
 }
 
 static void run_on(fringes_Capture capture, fringes_Circle circle) {
-  (void)circle;  // The example doesn't take it yet.
   const uint16_t *frames[4];
   for (int k = 0; k < 4; k++) frames[k] = capture.frames.data[k].data;
   Diversion output = divert(stdout), errors = divert(stderr);
-  report(capture.width, capture.height, frames, capture.mask.data);
+  report(capture.width, capture.height, frames, capture.mask.data, circle);
   restore(errors, complaint, sizeof complaint);
   restore(output, printed, sizeof printed);
 }
@@ -121,9 +120,11 @@ static Spot bowl(int x, int y) {
 
 static void test_a_bowl_with_no_mask(void) {
   fringes_Capture capture = photograph(300, 240, bowl, 0);
-  run_on(capture, (fringes_Circle){150, 120, 100});
+  fringes_Circle circle = {150, 120, 100};
+  run_on(capture, circle);
   free_capture(&capture);
-  EXPECT(!strcmp(printed, "Focus 315 nm leaves an RMS of 12 nm and a peak-to-valley of 59 nm\n"));
+  EXPECT(strstr(printed, "Focus 315 nm leaves an RMS of 12 nm and a peak-to-valley of 59 nm\n") == printed);
+  expect_coverage(circle, 1, 100, false);
 }
 
 static void test_struts_do_not_change_the_figures(void) {
@@ -133,7 +134,8 @@ static void test_struts_do_not_change_the_figures(void) {
       if ((struts >= 1 && abs(at % SIZE - 150) <= 2) || (struts == 2 && abs(at / SIZE - 150) <= 2)) mask[at] = 0;
     }
     run(rim);
-    EXPECT(strstr(printed, "Focus 315 nm leaves an RMS of 12 nm and a peak-to-valley of 59 nm\n"));
+    EXPECT(strstr(printed, "Focus 315 nm leaves an RMS of 12 nm and a peak-to-valley of 59 nm\n") == printed);
+    expect_coverage(rim, 1 << struts, 100, false);
   }
 }
 
@@ -141,10 +143,85 @@ static void test_a_deep_mirror_has_its_whole_focus(void) {
   photograph_mirror((Figure){.focus = 4000});
   run(rim);
   expect_pure_focus(4000);
+  expect_coverage(rim, 1, 95, false);
 
   photograph_mirror((Figure){.focus = 5000});
   run(rim);
   expect_pure_focus(5000);
+  expect_coverage(rim, 1, 69, true);
+}
+
+static void test_a_mirror_that_is_too_deep_to_count_warns(void) {
+  photograph_mirror((Figure){.focus = 13300});
+  run(rim);
+  EXPECT(strstr(printed, " 66% ") && strstr(printed, "Warning"));
+}
+
+static void test_a_repeated_frame_warns(void) {
+  photograph_mirror((Figure){.focus = 100, .tilt = 5});
+  memcpy(frames[1], frames[0], sizeof frames[0]);
+  run(rim);
+  EXPECT(strstr(printed, " 43% ") && strstr(printed, "Warning"));
+}
+
+static void expect_failure(fringes_Problem problem) {
+  fringes_Text reason = fringes_explain(problem);
+  EXPECT(!*printed && strlen(complaint) == reason.size + 1 && !memcmp(complaint, reason.data, reason.size));
+  fringes_drop_Text(&reason);
+}
+
+static void test_a_failure_prints_its_explanation_and_no_figures(void) {
+  photograph_mirror((Figure){0});
+  run((fringes_Circle){150, 150, NAN});
+  expect_failure(fringes_Problem_bad_setting);
+  run((fringes_Circle){1000, 150, 140});
+  expect_failure(fringes_Problem_cannot_fit);
+
+  for (int at = 0; at < AREA; at++) darken(at);
+  run(rim);
+  expect_failure(fringes_Problem_cannot_fit);
+}
+
+// A flat fills the picture, and this circle holds all of it.
+static const fringes_Circle around_all = {150, 150, 220};
+
+static void photograph_flat(void) {
+  memset(mask, 1, sizeof mask);
+  for (int at = 0; at < AREA; at++) expose(at, around_all, (Figure){0});
+}
+
+static void test_the_share_is_judged_before_it_is_rounded(void) {
+  photograph_flat();
+  for (int at = 0; at < AREA / 10; at++) darken(at);
+  run(around_all);
+  expect_coverage(around_all, 1, 90, false);
+
+  darken(AREA / 10);
+  run(around_all);
+  expect_coverage(around_all, 1, 90, true);
+}
+
+static void test_an_island_needs_a_whole_hundredth(void) {
+  // With the 61 pixels around it masked, and 839 in the last rows, a corner of 891 is a hundredth.
+  photograph_flat();
+  for (int at = 0; at < AREA; at++) {
+    int x = at % SIZE, y = at / SIZE;
+    if ((x == 33 && y <= 27) || (y == 27 && x <= 33) || at >= AREA - 839) mask[at] = 0;
+  }
+  run(around_all);
+  expect_coverage(around_all, 2, 100, false);
+
+  mask[AREA - 839] = 1;
+  run(around_all);
+  expect_coverage(around_all, 1, 99, false);
+}
+
+// As floats, 153 - 150.1 is a little over 2.9. A fit uses that pixel, so the share has to count it.
+static void test_a_pixel_on_the_circle_is_counted(void) {
+  fringes_Circle small = {150.1, 150, 2.9};
+  photograph_flat();
+  run(small);
+  expect_coverage(small, 1, 100, false);
 }
 
 static int between(int low, int high) { return low + rand() % (high - low + 1); }
@@ -209,9 +286,15 @@ static void test_any_broken_mirror_has_its_true_focus_and_coverage(void) {
 }
 
 int main(void) {
-  test_any_broken_mirror_has_its_true_focus_and_coverage();
   test_a_bowl_with_no_mask();
   test_struts_do_not_change_the_figures();
   test_a_deep_mirror_has_its_whole_focus();
+  test_a_mirror_that_is_too_deep_to_count_warns();
+  test_a_repeated_frame_warns();
+  test_a_failure_prints_its_explanation_and_no_figures();
+  test_the_share_is_judged_before_it_is_rounded();
+  test_an_island_needs_a_whole_hundredth();
+  test_a_pixel_on_the_circle_is_counted();
+  test_any_broken_mirror_has_its_true_focus_and_coverage();
   puts("The example's tests passed.");
 }
