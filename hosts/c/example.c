@@ -110,6 +110,17 @@ static void photograph_mirror(Figure figure) {
   }
 }
 
+static double gaussian(void) {
+  double length = sqrt(-2 * log((rand() + 1.0) / (RAND_MAX + 1.0)));
+  return length * cos(2 * M_PI * rand() / RAND_MAX);
+}
+
+static void add_noise(double deviation) {
+  for (int k = 0; k < 4; k++) {
+    for (int at = 0; at < AREA; at++) frames[k][at] = lround(fmax(0, frames[k][at] + deviation * gaussian()));
+  }
+}
+
 // 315 nm of focus hide 30 nm of astigmatism, which has an RMS of 12 nm. All around is noise.
 static Spot bowl(int x, int y) {
   double u = (x - 150) / 100.0, v = (y - 120) / 100.0, q = u * u + v * v;
@@ -224,6 +235,25 @@ static void test_a_pixel_on_the_circle_is_counted(void) {
   expect_coverage(small, 1, 100, false);
 }
 
+static int printed_peak_to_valley(void) {
+  int nm;
+  EXPECT(sscanf(printed, "Focus %*d nm leaves an RMS of %*d nm and a peak-to-valley of %d nm", &nm) == 1);
+  return nm;
+}
+
+static void test_noise_beside_the_rim_does_not_set_the_peak_to_valley(void) {
+  fringes_Circle wide = {150, 150, 142};
+  for (int seed = 1; seed <= 20; seed++) {
+    srand(seed);
+    photograph_mirror((Figure){.tilt = 5});
+    for (int at = 0; at < AREA; at++) mask[at] = is_in(wide, at);
+    add_noise(10);
+    run(wide);
+    EXPECT(printed_peak_to_valley() <= 4);
+    expect_coverage(wide, 1, 97, false);
+  }
+}
+
 static int between(int low, int high) { return low + rand() % (high - low + 1); }
 
 enum { DARK = -1, MASKED = -2, MAX_STRIPS = SIZE / 5 };
@@ -295,6 +325,7 @@ int main(void) {
   test_the_share_is_judged_before_it_is_rounded();
   test_an_island_needs_a_whole_hundredth();
   test_a_pixel_on_the_circle_is_counted();
+  test_noise_beside_the_rim_does_not_set_the_peak_to_valley();
   test_any_broken_mirror_has_its_true_focus_and_coverage();
   puts("The example's tests passed.");
 }
