@@ -40,7 +40,8 @@ static void restore(Diversion diversion, char *text, size_t size) {
   fclose(diversion.file);
 }
 
-static void run_on(fringes_Capture capture, fringes_Circle circle) {
+static void run_on(fringes_Capture capture, fringes_Circle circle, double noise) {
+  (void)noise;  // The example doesn't take it yet.
   const uint16_t *frames[4];
   for (int k = 0; k < 4; k++) frames[k] = capture.frames.data[k].data;
   Diversion output = divert(stdout), errors = divert(stderr);
@@ -75,11 +76,13 @@ static uint16_t frames[4][AREA];
 static uint8_t mask[AREA];
 static const fringes_Circle rim = {150, 150, 140};
 
-static void run(fringes_Circle circle) {
+static void run_with_noise(fringes_Circle circle, double noise) {
   fringes_Capture capture = {.width = SIZE, .height = SIZE, .mask = {mask, AREA}};
   for (int k = 0; k < 4; k++) capture.frames.data[k] = (fringes_U16Slice){frames[k], AREA};
-  run_on(capture, circle);
+  run_on(capture, circle, noise);
 }
+
+static void run(fringes_Circle circle) { run_with_noise(circle, 10); }
 
 static bool is_in(fringes_Circle circle, int at) {
   return pow(at % SIZE - circle.center_x, 2) + pow(at / SIZE - circle.center_y, 2) <= pow(circle.radius, 2);
@@ -132,7 +135,7 @@ static Spot bowl(int x, int y) {
 static void test_a_bowl_with_no_mask(void) {
   fringes_Capture capture = photograph(300, 240, bowl, 0);
   fringes_Circle circle = {150, 120, 100};
-  run_on(capture, circle);
+  run_on(capture, circle, 10);
   free_capture(&capture);
   EXPECT(strstr(printed, "Focus 315 nm leaves an RMS of 12 nm and a peak-to-valley of 59 nm\n") == printed);
   expect_coverage(circle, 1, 100, false);
@@ -256,6 +259,40 @@ static void test_noise_beside_the_rim_does_not_set_the_peak_to_valley(void) {
 
 static int between(int low, int high) { return low + rand() % (high - low + 1); }
 
+// Whatever the camera, the dark adds nothing to the figures or the share, and the mirror loses nothing.
+static void test_any_noisy_surround_is_left_out(void) {
+  for (int seed = 1; seed <= 50; seed++) {
+    srand(seed);
+    fringes_Circle wide = {150, 150, between(141, 170)};
+    int noise = between(2, 80), lit = 0, unmasked = 0;
+    photograph_mirror((Figure){.tilt = between(-20, 20)});
+    for (int at = 0; at < AREA; at++) {
+      lit += mask[at];
+      mask[at] = is_in(wide, at);
+      unmasked += mask[at];
+    }
+    add_noise(noise);
+    run_with_noise(wide, noise);
+
+    // The noise moves the flat's own heights by this much, and hardly ever by 5.5 times as much.
+    double deviation_nm = noise / sqrt(2) / 1000 * 266 / (2 * M_PI);
+    EXPECT(printed_peak_to_valley() <= lround(2 * 5.5 * deviation_nm));
+
+    // The rim's four outermost pixels stick out alone, and so are too narrow.
+    double percent = 100.0 * (lit - 4) / unmasked;
+    expect_coverage(wide, 1, lround(percent), percent < 90);
+  }
+}
+
+// Fringes are only refused if their amplitude, which is 1,000, is under five times the noise.
+static void test_fringes_need_five_times_the_noise(void) {
+  photograph_flat();
+  run_with_noise(around_all, 200);
+  expect_coverage(around_all, 1, 100, false);
+  run_with_noise(around_all, 200.1);
+  expect_failure(fringes_Problem_cannot_fit);
+}
+
 enum { DARK = -1, MASKED = -2, MAX_STRIPS = SIZE / 5 };
 
 // Cuts the columns or the rows into numbered strips, with a DARK or MASKED bar between each two.
@@ -326,6 +363,8 @@ int main(void) {
   test_an_island_needs_a_whole_hundredth();
   test_a_pixel_on_the_circle_is_counted();
   test_noise_beside_the_rim_does_not_set_the_peak_to_valley();
+  test_any_noisy_surround_is_left_out();
+  test_fringes_need_five_times_the_noise();
   test_any_broken_mirror_has_its_true_focus_and_coverage();
   puts("The example's tests passed.");
 }
