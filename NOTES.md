@@ -46,4 +46,6 @@
 - A fit starts from the given map's heights, and not its phases. So a second fit reports only the shapes that the first one left, but the whole tilt.
 - A `left_out` pixel stays so in a later fit, whatever its circle.
 - A profile's point on another island than the zero's keeps the mark `measured`, but has no height, and isn't in the peak-to-valley. The call still succeeds, even if the whole line is on other islands.
+- The example refuses a noise of 0 as a `bad_setting`, since `min_amplitude` must be above 0.
+- The demo's errors are spread evenly over 40 counts each way, so its noise is their standard deviation, which is 23.
 - The example judges its share against 90% before rounding, so it can print 90% and warn. The warning goes to standard output, with the figures.

@@ -63,16 +63,19 @@ static void print_figures(const fringes_HeightMap *map, fringes_Circle circle) {
 }
 
 // Each frame has width * height brightnesses, row by row. The mask is 0 where there's no mirror.
-// The circle is the mirror's rim, in pixels.
-void report(int width, int height, const uint16_t *frames[4], const uint8_t *mask, fringes_Circle circle) {
+// The circle is the mirror's rim, in pixels. The noise is the camera's, as a standard deviation in
+// counts, and is above 0.
+void report(int width, int height, const uint16_t *frames[4], const uint8_t *mask, fringes_Circle circle,
+            double noise) {
   size_t size = (size_t)width * height;
   fringes_Capture capture = {.width = width, .height = height, .mask = {mask, size}};
   for (int k = 0; k < 4; k++) capture.frames.data[k] = (fringes_U16Slice){frames[k], size};
 
   fringes_Settings settings = fringes_default_settings();
-  settings.nm_per_cycle = 532.0 / 2;  // A green laser.
-  settings.top_count = 4095;          // A 12-bit camera.
-  settings.min_width = 5;             // Cuts the thin bridges that noise makes.
+  settings.nm_per_cycle = 532.0 / 2;   // A green laser.
+  settings.top_count = 4095;           // A 12-bit camera.
+  settings.min_width = 5;              // Cuts the thin bridges that noise makes.
+  settings.min_amplitude = 5 * noise;  // For shifts 90 degrees apart. Closer ones need more.
 
   fringes_HeightMapOrProblem result = fringes_measure(&capture, &settings);
   if (result.kind == fringes_HeightMapOrProblem_failed) {
@@ -121,7 +124,8 @@ Measured pixels that are joined side by side form an island. **Heights are from 
 Agreement isn't truth, and a `measured` pixel can still be wrong:
 - A cliff of a whole number of cycles looks flat.
 - An island on which the fringes are less than two pixels apart looks like a gentler slope. It skews the tilt, and so the heights on every other island. Mask what lies beyond a `too_steep` band, and measure again.
-- A few pixels of noise can agree by chance. They may form a tiny island, or join the two sides of a scratch or a strut's shadow with the wrong number of cycles between them. Set `min_width`, mask such bands, and set `min_amplitude` to a few times the camera's noise.
+- A few pixels of noise can agree by chance. They may form a tiny island, or join the two sides of a scratch or a strut's shadow with the wrong number of cycles between them. Set `min_width`, and mask such bands.
+- **Noise can join the mirror's own island,** from the dark beside its rim, and then sets the peak-to-valley. Mask just inside the rim. Also set `min_amplitude` from the camera's noise, as a standard deviation in counts: 5 times that for shifts 90 degrees apart, 13 times for 45, and 27 times for 30.
 - If `top_count` is above your camera's highest count, a clipped pixel can be several nanometers out, or more, and have no mark. So can one that's clipped at 0.
 - A `torn` seam says that a cycle goes missing somewhere around it, though not always just there.
 

@@ -152,6 +152,29 @@ test "any pixel passes limits that it just meets, and fails one that's a billion
   }
 }
 
+// Counts the pixels that pass for fringes, of 90,000 that have only noise of 10 counts.
+fn count_false_fringes(spacing: F64, min_amplitude: F64) -> Int {
+  shifts_degrees = [0.0, spacing, 2.0 * spacing, 3.0 * spacing]
+  settings = Settings { shifts_degrees, min_amplitude }
+  fitter = Fitter.new(shifts_degrees) else panic("the shifts are usable")
+  var rng = random.new(1), samples = [u16(0); 4], count = 0
+  for _ in 0..90_000 {
+    for edit sample in samples {
+      sample = u16((60.0 + 10.0 * rng.normal()).round().to_int_clamped(0, 65_535))
+    }
+
+    if Reading(samples, fitter, settings).mark is :measured { count += 1 }
+  }
+
+  count
+}
+
+test "the advised min_amplitude keeps noise out, and half of it doesn't" {
+  (spacing, multiple) = each((90.0, 5.0), (45.0, 13.0), (30.0, 27.0))
+  expect count_false_fringes(spacing, multiple * 10.0) == 0
+  expect count_false_fringes(spacing, multiple * 5.0) > 0
+}
+
 test "shifts are refused once they'd magnify noise about a hundred times" {
   expect Fitter.new([0.0, 7.0, 14.0, 21.0]) is not none
   expect Fitter.new([0.0, 5.0, 10.0, 15.0]) is none

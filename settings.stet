@@ -11,7 +11,9 @@ pub data Settings {
   // A pixel has low contrast if b / a is below this. From 0 to 1.
   min_contrast: F64 = 0.1,
   // It also has low contrast if b is below this many of the camera's counts, since noise in the
-  // dark can have any b / a. Above 0, and best set to a few times the camera's noise.
+  // dark can have any b / a. Above 0. Set it from the camera's noise, as a standard deviation in
+  // counts: 5 times that for shifts 90 degrees apart, 13 times for 45, and 27 times for 30. Noise
+  // that passes can join the mirror's own island, so also mask just inside the rim.
   min_amplitude: F64 = 5.0,
   // A pixel's frames disagree if they miss the best cosine by more than this fraction of b, as a
   // root mean square. Above 0.

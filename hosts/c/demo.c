@@ -2,7 +2,7 @@
 #include <stdio.h>
 #include "camera.h"
 
-enum { SIZE = 400 };
+enum { SIZE = 400, MAX_ERROR = 40 };
 
 // A tilted, slightly dished mirror with a hole, a strut across it, a smudge and a chip.
 static Spot mirror(int x, int y) {
@@ -85,10 +85,12 @@ static bool report_profile(const fringes_HeightMap *map) {
 }
 
 int main(void) {
-  fringes_Capture capture = photograph(SIZE, SIZE, mirror, 40);
+  fringes_Capture capture = photograph(SIZE, SIZE, mirror, MAX_ERROR);
+  double noise = MAX_ERROR / sqrt(3);  // The standard deviation, in counts, of errors that are spread evenly.
   fringes_Settings settings = fringes_default_settings();
-  settings.top_count = 4095;  // The camera has 12 bits.
-  settings.min_width = 5;     // Noise seldom makes a bridge this wide.
+  settings.top_count = 4095;           // The camera has 12 bits.
+  settings.min_width = 5;              // Noise seldom makes a bridge this wide.
+  settings.min_amplitude = 5 * noise;  // For shifts 90 degrees apart. Closer ones need more.
   fringes_HeightMapOrProblem result = fringes_measure(&capture, &settings);
   free_capture(&capture);
   if (result.kind == fringes_HeightMapOrProblem_failed) {

@@ -41,11 +41,10 @@ static void restore(Diversion diversion, char *text, size_t size) {
 }
 
 static void run_on(fringes_Capture capture, fringes_Circle circle, double noise) {
-  (void)noise;  // The example doesn't take it yet.
   const uint16_t *frames[4];
   for (int k = 0; k < 4; k++) frames[k] = capture.frames.data[k].data;
   Diversion output = divert(stdout), errors = divert(stderr);
-  report(capture.width, capture.height, frames, capture.mask.data, circle);
+  report(capture.width, capture.height, frames, capture.mask.data, circle, noise);
   restore(errors, complaint, sizeof complaint);
   restore(output, printed, sizeof printed);
 }
