@@ -1,3 +1,6 @@
+import ./bench { Bench }
+import ./settings { Settings }
+
 fn two_islands() -> HeightMap {
   pixels: List<Pixel> = [
     Pixel { mark: :measured, island: 1, height_nm: -1.25 },
@@ -28,4 +31,15 @@ test "a CSV has every pixel, and no number for one that isn't measured" {
     2,1,low_contrast,,
 
     """
+}
+
+fn csv_heights(map: HeightMap) -> List<Text> {
+  map.to_csv().lines()[1..].map(line => Text(line.cut_last(',').1 else panic("it has commas")))
+}
+
+test "a height that rounds to zero has no sign in the CSV" {
+  bench = Bench(3, 1, (x, _) => if x == 1.0 { 0.125 } else { 0.0 })
+  expect csv_heights(bench.measure(Settings { nm_per_cycle: 0.008 })) == ["0.000", "0.001", "0.000"]
+  expect csv_heights(bench.measure(Settings { nm_per_cycle: 0.016 }))
+    == ["-0.001", "0.001", "-0.001"]
 }

@@ -237,6 +237,12 @@ static void test_a_pixel_on_the_circle_is_counted(void) {
   expect_coverage(small, 1, 100, false);
 }
 
+static void test_a_focus_that_rounds_to_zero_has_no_sign(void) {
+  photograph_mirror((Figure){.focus = -0.3, .tilt = 5});
+  run(rim);
+  expect_pure_focus(0);
+}
+
 static int printed_peak_to_valley(void) {
   int nm;
   EXPECT(sscanf(printed, "Focus %*d nm leaves an RMS of %*d nm and a peak-to-valley of %d nm", &nm) == 1);
@@ -361,6 +367,7 @@ int main(void) {
   test_the_share_is_judged_before_it_is_rounded();
   test_an_island_needs_a_whole_hundredth();
   test_a_pixel_on_the_circle_is_counted();
+  test_a_focus_that_rounds_to_zero_has_no_sign();
   test_noise_beside_the_rim_does_not_set_the_peak_to_valley();
   test_any_noisy_surround_is_left_out();
   test_fringes_need_five_times_the_noise();
