@@ -43,3 +43,19 @@ test "a height that rounds to zero has no sign in the CSV" {
   expect csv_heights(bench.measure(Settings { nm_per_cycle: 0.016 }))
     == ["-0.001", "0.001", "-0.001"]
 }
+
+// Half a thousandth is a tie, so these heights are on one, just beside one, or between two.
+test "a CSV's height is the nearest thousandth, and is signed only if that's negative" (
+  halves: i32,
+  any_height: F64,
+) {
+  near_tie = F64(each(Int(halves), halves % 4)) / 2000.0
+  height_nm = each(near_tie, near_tie.nextafter(1e9), near_tie.nextafter(-1e9), any_height)
+  if not height_nm.is_finite() { return }  // No map that the library makes has such a height.
+
+  var map = two_islands()
+  map.pixels[0].height_nm = height_nm
+  text = csv_heights(map)[0]
+  expect text.trim_prefix("-") == height_nm.abs().to_fixed(3)
+  expect text.starts_with("-") == (height_nm <= -0.0005)
+}
