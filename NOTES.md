@@ -19,6 +19,7 @@
 13. **A profile is the map's own.** Its heights are the map's, with only the zero moved. Nothing is smoothed or filled in.
 14. **A profile is the same both ways.** Swapping its start and end gives the same pixels and heights, in reverse.
 15. **The example says what it covers.** README.md's example never prints figures without its circle, its islands and the share of the mirror that they're for.
+16. **Zero has no sign.** No height in the CSV is `-0.000`. One that rounds to zero is `0.000`.
 
 ## Other rules
 - The caller names the four shifts.

@@ -52,8 +52,8 @@ static void print_figures(const fringes_HeightMap *map, fringes_Circle circle) {
   listing = fringes_list_islands(&fit.ok.map);
   fringes_Figures left = listing.figures.value;  // A fit's map always has an island.
   double percent = 100.0 * listing.pixel_count / count_unmasked(map, circle);
-  printf("Focus %.0f nm leaves an RMS of %.0f nm and a peak-to-valley of %.0f nm\n",
-         fit.ok.amounts.focus_nm.value, left.rms_nm, left.peak_to_valley_nm);
+  printf("Focus %ld nm leaves an RMS of %ld nm and a peak-to-valley of %ld nm\n",
+         lround(fit.ok.amounts.focus_nm.value), lround(left.rms_nm), lround(left.peak_to_valley_nm));
   printf("Circle: center (%.15g, %.15g), radius %.15g\n", circle.center_x, circle.center_y, circle.radius);
   printf("The fit used %ld%% of its unmasked pixels, on %zu island%s\n", lround(percent),
          listing.islands.size, listing.islands.size == 1 ? "" : "s");

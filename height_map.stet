@@ -164,11 +164,18 @@ export fn HeightMap.to_csv(self) -> Text {
   for at, pixel in @pixels {
     csv.add("{at % @width},{at / @width},{pixel.mark.name},")
     if pixel.mark is :measured {
-      csv.add("{pixel.island},{pixel.height_nm.to_fixed(3)}\n")
+      csv.add("{pixel.island},{height_text(pixel.height_nm)}\n")
     } else {
       csv.add(",\n")
     }
   }
 
   csv
+}
+
+// A height that rounds to zero has no sign. Calling `round_to` first would also drop it, but can
+// change the last digit of other heights.
+fn height_text(nm: F64) -> Text {
+  text = nm.to_fixed(3)
+  if text == "-0.000" { "0.000" } else { text }
 }

@@ -29,6 +29,12 @@ static void complain(const char *job, fringes_Problem problem) {
   fringes_drop_Text(&reason);
 }
 
+// Left to itself, printf would round a tiny negative number to -0.0.
+static double rounded(double number, int places) {
+  double scale = pow(10, places), units = round(number * scale);
+  return units == 0 ? 0 : units / scale;
+}
+
 static void print_figures(const char *title, const fringes_Listing *listing) {
   if (!listing->figures.is_some) return;
   fringes_Figures figures = listing->figures.value;
@@ -59,8 +65,8 @@ static bool report_figures(const fringes_HeightMap *map) {
   }
 
   fringes_Amounts amounts = fit.ok.amounts;
-  printf("Shapes removed: focus %.1f nm, astigmatism %.1f and %.1f nm\n", amounts.focus_nm.value,
-         amounts.astigmatism_0_nm.value, amounts.astigmatism_45_nm.value);
+  printf("Shapes removed: focus %.1f nm, astigmatism %.1f and %.1f nm\n", rounded(amounts.focus_nm.value, 1),
+         rounded(amounts.astigmatism_0_nm.value, 1), rounded(amounts.astigmatism_45_nm.value, 1));
   listing = fringes_list_islands(&fit.ok.map);
   print_figures("What's left", &listing);
   fringes_drop_Listing(&listing);
@@ -106,7 +112,7 @@ int main(void) {
     else if (mark != fringes_Mark_masked) doubtful++;
   }
   printf("%zu pixels measured on %d islands, and %zu doubtful\n", measured, (int)map->island_count, doubtful);
-  printf("Tilt removed: %.2f nm a pixel across, %.2f down\n", map->tilt_x_nm, map->tilt_y_nm);
+  printf("Tilt removed: %.2f nm a pixel across, %.2f down\n", rounded(map->tilt_x_nm, 2), rounded(map->tilt_y_nm, 2));
   bool is_fitted = report_figures(map);
   bool is_profiled = report_profile(map);
 
