@@ -112,7 +112,7 @@ Each pixel has a mark, and only a `measured` one has a height. The others have N
 | `masked` | Your mask left it out |
 | `overexposed` | It has `top_count` or more in some frame, so turn down the light |
 | `low_contrast` | Its fringes are too faint |
-| `frames_disagree` | No cosine fits its four brightnesses, as after a glint or a vibration |
+| `frames_disagree` | No cosine fits its four brightnesses, as after a strong glint or jolt. A weaker one earns no mark |
 | `residue` | The phase doesn't return to where it began around a square of four pixels |
 | `too_steep` | The fringes are too close together to count |
 | `too_narrow` | It lies in no square of `min_width` by `min_width` pixels that's inside the picture and has none of the marks above |
@@ -126,6 +126,8 @@ Agreement isn't truth, and a `measured` pixel can still be wrong:
 - An island on which the fringes are less than two pixels apart looks like a gentler slope. It skews the tilt, and so the heights on every other island. Mask what lies beyond a `too_steep` band, and measure again.
 - A few pixels of noise can agree by chance. They may form a tiny island, or join the two sides of a scratch or a strut's shadow with the wrong number of cycles between them. Set `min_width`, and mask such bands.
 - **Noise can join the mirror's own island,** from the dark beside its rim, and then sets the peak-to-valley. Mask just inside the rim. Also set `min_amplitude` from the camera's noise, as a standard deviation in counts: 5 times that for shifts 90 degrees apart, 13 times for 45, and 27 times for 30.
+- **A glint or a jolt can earn no mark.** With the default settings, one bad frame can move a measured pixel's phase by up to a twelfth of a cycle, which is 26 nm. A fault in a whole frame shows as a ripple that follows the fringes. A lower `max_misfit` marks more, and can cut up a good mirror.
+- Shifts that repeat an angle, such as 0, 120, 240 and 360, leave two frames unchecked: here, those at 120 and 240.
 - If `top_count` is above your camera's highest count, a clipped pixel can be several nanometers out, or more, and have no mark. So can one that's clipped at 0.
 - A `torn` seam says that a cycle goes missing somewhere around it, though not always just there.
 
@@ -228,6 +230,7 @@ Here an island is taken as it was before any tear was marked.
 
 ## What's only tested
 - Fitting a cosine to four brightnesses and reading its phase, and so that real fringes give a mirror's true shape. All the frames are simulated.
+- How far one bad frame can move a measured phase, and that the advised `min_amplitude` keeps noise out.
 - That the allowance for rounding lets a pixel pass a limit which it exactly meets.
 - Which shifts are refused, and which reason a refusal gives.
 - How reliability is scored, and how ties are broken after an island's first pixel. plain.tests compares the marks, islands and phases with a slow, plain version of `measure`.

@@ -42,6 +42,26 @@ pub fn Bench.of_samples(row: [[u16; 4]]) -> Bench {
   bench
 }
 
+// Photographs a mirror whose heights are in nanometers, with the default laser, a background of
+// 1,800 and an amplitude of 1,000. The shifts are those that were really made.
+pub fn Bench.of_12_bits(
+  width: Size,
+  height: Size,
+  surface: fn(F64, F64) -> F64,
+  shifts_degrees: [F64; 4] = [0.0, 90.0, 180.0, 270.0],
+) -> Bench {
+  var bench = Bench(width, height, (_, _) => 0.0)
+  for at in 0..width * height {
+    angle = tau * surface(F64(at % width), F64(at / width)) / 316.4
+    for k, shift in shifts_degrees {
+      brightness = 1800.0 + 1000.0 * (angle + shift.to_radians()).cos()
+      bench.frames[k][at] = u16(brightness.round().to_int() else panic("it's finite"))
+    }
+  }
+
+  bench
+}
+
 // A picture from a character for each pixel, with " / " between its rows. A digit is a phase in
 // quarters of a cycle, `.` has no fringes, `*` reaches a count of 255, and `#` is masked.
 pub fn Bench.of_picture(picture: Str) -> Bench {

@@ -437,6 +437,43 @@ test "a glint in one frame marks just its own pixel" {
   }
 }
 
+test "a glint is measured until it has moved the phase by a twelfth of a cycle" {
+  (glint, max_misfit, mark) = each(
+    (1154, 0.25, Mark.measured),
+    (1155, 0.25, Mark.frames_disagree),
+    (1000, 0.15, Mark.frames_disagree),
+  )
+
+  var bench = Bench.of_12_bits(21, 21, (_, _) => 0.0)
+  at = 10 * 21 + 10
+  bench.frames[1][at] += u16(glint)
+  pixels = bench.measure(Settings { max_misfit }).pixels
+  expect pixels[at].mark == mark
+  if mark is :measured {
+    expect pixels[at].difference_nm(pixels[0]) is some(nm) and nm.is_near(-26.4, 0.1)
+  }
+}
+
+// Photographs a flat that has a fringe in every 50 columns.
+fn flat_with_shifts(shifts_degrees: [F64; 4]) -> Bench {
+  Bench.of_12_bits(300, 3, (x, _) => 316.4 * x / 50.0, shifts_degrees)
+}
+
+test "a late frame earns no mark, and leaves a ripple that follows the fringes" {
+  map = flat_with_shifts([0.0, 135.0, 180.0, 270.0]).measure()
+  expect map.pixels.all(pixel => pixel.mark is :measured)
+  expect figures.list_islands(map).islands[0].figures.peak_to_valley_nm.is_near(21.0, 1.0)
+  for x in 50..300 {
+    expect map.pixels[x].height_nm.is_near(map.pixels[x - 50].height_nm, 0.5)
+  }
+}
+
+test "a lower max_misfit cuts up a flat whose shifts are 12% too large" {
+  bench = flat_with_shifts([0.0, 100.8, 201.6, 302.4])
+  expect bench.measure().pixels.all(pixel => pixel.mark is :measured)
+  expect bench.measure(Settings { max_misfit: 0.15 }).island_count == 13
+}
+
 test "any smooth mirror under any mask has its true shape, with nothing doubted" (seed: u32) {
   var rng = random.new(seed)
   (width, height, covered) = (rng.between(1, 16), rng.between(1, 16), 0.5 * rng.float())

@@ -152,6 +152,31 @@ test "any pixel passes limits that it just meets, and fails one that's a billion
   }
 }
 
+test "with the defaults, one bad frame moves a measured phase by at most a twelfth of a cycle" (
+  seed: u32,
+) {
+  var rng = random.new(seed)
+  (x, y, bad) = (rng.between(-1000, 1000), rng.between(-1000, 1000), rng.below(4))
+  var samples = [u16(1800 + x), u16(1800 - y), u16(1800 - x), u16(1800 + y)]
+  truth = F64(y).atan2(F64(x)) / tau
+  fitter = Fitter.new(Settings {}.shifts_degrees) else panic("the shifts are usable")
+  for count in 0..4096 {
+    samples[bad] = u16(count)
+    reading = Reading(samples, fitter, Settings {})
+    if reading.mark is not :measured { continue }
+    cycles = F64(reading.phase) / 65_536.0 - truth
+    expect (cycles - cycles.round()).abs() <= 1.0 / 12.0 + 1.0 / 65_536.0
+  }
+}
+
+test "shifts that repeat an angle leave the other two frames unchecked" {
+  var samples: [u16; 4] = [2800, 1300, 1300, 2800]
+  bad = each(0..4)
+  samples[bad] += 2000
+  reading = read_with(samples, Settings { shifts_degrees: [0.0, 120.0, 240.0, 360.0] })
+  expect reading.mark == if bad is 1 | 2 { :measured } else { :frames_disagree }
+}
+
 // Counts the pixels that pass for fringes, of 90,000 that have only noise of 10 counts.
 fn count_false_fringes(spacing: F64, min_amplitude: F64) -> Int {
   shifts_degrees = [0.0, spacing, 2.0 * spacing, 3.0 * spacing]
