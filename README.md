@@ -174,6 +174,8 @@ If the end is dx columns and dy rows from the start, and n is the larger of |dx|
 
 The profile's `peak_to_valley_nm` is its highest height less its lowest, or none if it has no heights. **It can understate the line's,** since it leaves out the points that have none.
 
+**A sharply turned-down edge can read as turned up.** A fall of over half a cycle in one pixel can read as a smaller one or as a rise, with no mark. With the default laser, a rim that's one pixel wide and 220 nm low reads as 96 nm high. The frames can't show this, so magnify the edge and measure again.
+
 Each point takes 48 bytes. So in a picture that's only a pixel or two across, a profile of its whole length can take longer than listing the islands.
 
 ## What's proved
@@ -241,7 +243,8 @@ Here an island is taken as it was before any tear was marked.
 - That no amount or height depends on an unused pixel, or on how high an island is.
 - That listing and fitting take about as long as measuring or less, with up to six million islands.
 - A profile's distances, and that one across a 4,000 by 3,000 map takes no longer than listing its islands.
-- The CSV, the picture, and the calls from C, at up to 12 megapixels. test/hosts.sh runs hosts/c/test.c, the demo and the example above.
+- The CSV, the picture, and the calls from C, at up to 12 megapixels. test/hosts.sh runs hosts/c/test.c and the demo.
+- The example above, with its figures, its percentage and its warning. test/hosts.sh runs it on the mirrors in hosts/c/example.c.
 
 ## What's checked at run time
 Each of these ends the process, unless the call is made inside `fringes_TRY`.

@@ -111,6 +111,25 @@ test "a line has heights beyond a gap that its island goes around, until a fit c
     .has_heights([0.0, 0.0, none, none, none], 0.0)
 }
 
+fn flat_with_a_low_edge(fall_nm: F64) -> HeightMap {
+  Bench.of_12_bits(100, 20, (x, _) => if x == 99.0 { -fall_nm } else { 0.0 }).measure()
+}
+
+// A cycle is 316.4 nm, and the frames can't show a whole one.
+test "a fall of over half a cycle in one pixel can read as a rise, or as a smaller fall" {
+  (fall_nm, seen_nm) = each((100.0, -100.0), (220.0, 96.0), (360.0, -44.0))
+  map = flat_with_a_low_edge(fall_nm)
+  expect map.pixels.all(pixel => pixel.mark is :measured)
+  edge = take_profile(map, at(98, 10), at(99, 10), zero: at(98, 10))
+  expect edge.points[1].height_nm is some(nm) and nm.is_near(seen_nm, 0.5)
+}
+
+test "a fall of nearly half a cycle in one pixel is too steep" {
+  for i, pixel in flat_with_a_low_edge(130.0).pixels {
+    expect pixel.mark == if i % 100 >= 98 { :too_steep } else { :measured }
+  }
+}
+
 test "a start, an end or a zero outside the map is refused" {
   (map, good) = (mirror("0 0 0 / 0 0 0"), at(2, 1))
   far = each(-1, Int.min_value(), Int.max_value())
