@@ -88,7 +88,7 @@ void report(int width, int height, const uint16_t *frames[4], const uint8_t *mas
 }
 ```
 
-The example's percentage is of what the camera saw and your mask let through. So it doesn't fall for a part of the mirror that's masked, or outside the picture.
+The example's percentage is of what the camera saw and your mask let through. So it doesn't fall for a part of the mirror that's masked, or outside the picture. If it warns of a deep mirror, don't trust the focus either, since the fit may have used islands whose fringes are too close to count. Mask what lies beyond the `too_steep` band, and measure again.
 
 out/fringes.h describes every setting and field. The defaults are for shifts of 0, 90, 180 and 270 degrees, a helium-neon laser and a 16-bit camera.
 
