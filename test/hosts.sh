@@ -1,6 +1,5 @@
 #!/bin/sh
-# Builds the library for C, and runs the C tests, README.md's example and the demo. It runs in the
-# package's folder.
+# Builds the library for C, and runs the C tests and the demo. It runs in the package's folder.
 set -eu
 
 stet build --lib c fringes.stet -o dist/c
@@ -21,10 +20,6 @@ compile() {
 
 compile test
 dist/test
-
-sed -n '/^```c$/,/^```$/p' README.md | grep -v '^```' > dist/readme.h
-compile example
-dist/example
 
 compile demo
 cd dist

@@ -1,6 +1,6 @@
-// Tests README.md's example, which test/hosts.sh copies to dist/readme.h. That comes first, so
+// Tests README.md's example, which test/example.sh copies to readme.h. That comes first, so
 // that it can't lean on another file's headers.
-#include "../../dist/readme.h"
+#include "readme.h"
 
 #include <string.h>
 #include <unistd.h>
