@@ -77,6 +77,24 @@ test "a cycle of more than a meter is refused" {
   expect Bench(40, 30, bowl).measure(Settings { nm_per_cycle }) fails :bad_setting
 }
 
+test "a wrong size is refused first, then bad shifts, and then a bad setting" {
+  bench = Bench(2, 2, (_, _) => 0.0)
+  settings = Settings { shifts_degrees: [0.0; 4], min_width: 0 }
+  expect Bench { ..bench, width: 3 }.measure(settings) fails :wrong_size
+  expect bench.measure(settings) fails :bad_shifts
+  expect bench.measure(Settings { min_width: 0 }) fails :bad_setting
+}
+
+test explain {
+  :wrong_size  => "each frame and the mask must have width * height pixels, and at least one"
+  :bad_shifts  => "the shifts must be finite, in degrees, and have three clearly different angles"
+  :bad_setting => "a setting is outside its range"
+  :bad_island  => "the map has no island with that label"
+  :cannot_fit  =>
+    "the listed islands have too few pixels in the circle to tell the tilt and the shapes apart"
+  :bad_pixel   => "the start, the end or the zero is outside the map, or the zero isn't measured"
+}
+
 fn marks_of(row: [[u16; 4]], settings: Settings) -> List<Mark> {
   Bench.of_samples(row).measure(settings).pixels.map(pixel => pixel.mark)
 }
@@ -276,6 +294,10 @@ test "a spiral whose center is masked is still caught" {
   map = bench.measure()
   expect map.pixels.any(pixel => pixel.mark is :torn)
   expect_no_jumps(map)
+}
+
+test "a steep step to a residue's corner marks nothing more" {
+  expect sketch(Bench.of_picture("013 / 320").measure()) == "rr1 / rr1"
 }
 
 test "fringes that grow too close to count cut off what's beyond them" {

@@ -90,6 +90,14 @@ test "a circle can cut an island, and then no height is given across the cut" {
   expect sketch(wider) == "11#22 / 11#22 / 11#22 / --3--" and wider.island_count == 3
 }
 
+test "a pixel that's left out stays so in a later fit with a wider circle" {
+  flat = Bench.of_nm(5, 5, (_, _) => 0.0).measure_nm()
+  first = remove_shapes(flat, [1], circle_at(2.0, 2.0, 1.0), Shapes {}).map
+  expect sketch(first) == "----- / --1-- / -111- / --1-- / -----"
+  second = remove_shapes(first, [1], circle_at(2.0, 2.0, 10.0), Shapes {}).map
+  expect sketch(second) == sketch(first)
+}
+
 test "a bad circle is refused first, then a bad label, and then what can't be fitted" {
   (given, labels) = (mirror(two_slopes), each(List<Int>(), [1], [3]))
   (bad, good) = (each(F64.nan(), F64.infinity(), (1e9).nextafter(2e9)), circle_at(3.0, 0.0, 10.0))

@@ -195,6 +195,21 @@ static void test_a_failure_prints_its_explanation_and_no_figures(void) {
   expect_failure(fringes_Problem_cannot_fit);
 }
 
+static void test_a_noise_of_zero_is_refused(void) {
+  photograph_mirror((Figure){.focus = 315, .astigmatism = 30});
+  run_with_noise(rim, 0);
+  EXPECT(!*printed && !strcmp(complaint, "a setting is outside its range\n"));
+}
+
+static void test_a_circle_that_runs_off_the_picture_gives_no_warning(void) {
+  photograph_mirror((Figure){.focus = 315, .astigmatism = 30});
+  fringes_Capture top_half = {.width = SIZE, .height = SIZE / 2, .mask = {mask, AREA / 2}};
+  for (int k = 0; k < 4; k++) top_half.frames.data[k] = (fringes_U16Slice){frames[k], AREA / 2};
+  run_on(top_half, rim, 10);
+  EXPECT(strstr(printed, "Focus 328 nm leaves an RMS of 4 nm and a peak-to-valley of 18 nm\n") == printed);
+  expect_coverage(rim, 1, 100, false);
+}
+
 // A flat fills the picture, and this circle holds all of it.
 static const fringes_Circle around_all = {150, 150, 220};
 
@@ -364,6 +379,8 @@ int main(void) {
   test_a_mirror_that_is_too_deep_to_count_warns();
   test_a_repeated_frame_warns();
   test_a_failure_prints_its_explanation_and_no_figures();
+  test_a_noise_of_zero_is_refused();
+  test_a_circle_that_runs_off_the_picture_gives_no_warning();
   test_the_share_is_judged_before_it_is_rounded();
   test_an_island_needs_a_whole_hundredth();
   test_a_pixel_on_the_circle_is_counted();

@@ -362,6 +362,18 @@ static void test_a_shape_that_was_not_chosen_has_no_amount(void) {
   fringes_drop_HeightMap(&map);
 }
 
+static void test_listing_a_map_with_a_bad_label_can_be_survived(void) {
+  fringes_HeightMap map = measure_nm(3, 1, level);
+  map.pixels.data[0].island = 2;
+  EXPECT(fringes_TRY(NULL, fringes_list_islands(&map)) != fringes_RETURNED);
+
+  map.pixels.data[0].island = 1;
+  fringes_Listing listing = fringes_list_islands(&map);
+  EXPECT(listing.islands.size == 1 && listing.islands.data[0].pixel_count == 3);
+  fringes_drop_Listing(&listing);
+  fringes_drop_HeightMap(&map);
+}
+
 static double oval_bowl(int x, int y) { return 10 * x + 23 * (x - 2) * (x - 2) + 17 * (y - 2) * (y - 2); }
 
 static void test_neither_call_changes_or_keeps_the_given_map(void) {
@@ -519,6 +531,7 @@ int main(void) {
   test_a_listing();
   test_bad_fits_are_refused();
   test_a_shape_that_was_not_chosen_has_no_amount();
+  test_listing_a_map_with_a_bad_label_can_be_survived();
   test_neither_call_changes_or_keeps_the_given_map();
   test_figures_are_quick_however_many_islands();
   test_a_profile_neither_changes_nor_keeps_the_given_map();
