@@ -243,8 +243,8 @@ Here an island is taken as it was before any tear was marked.
 - That no amount or height depends on an unused pixel, or on how high an island is.
 - That listing and fitting take about as long as measuring or less, with up to six million islands.
 - A profile's distances, and that one across a 4,000 by 3,000 map takes no longer than listing its islands.
-- The CSV, the picture, and the calls from C, at up to 12 megapixels. test/hosts.sh runs hosts/c/test.c and the demo.
-- The example above, with its figures, its percentage and its warning. test/example.sh runs it on the mirrors in hosts/c/example.c.
+- The CSV, the picture, and the calls from C, at up to 12 megapixels. test/hosts.sh runs hosts/c/tests/library_tests.c and the demo.
+- The example above, with its figures, its percentage and its warning. test/example.sh runs it on the mirrors in hosts/c/tests/example_tests.c.
 
 ## What's checked at run time
 Each of these ends the process, unless the call is made inside `fringes_TRY`.

@@ -6,5 +6,5 @@ set -eu
 out=dist/readme
 stet build --lib c fringes.stet -o $out
 sed -n '/^```c$/,/^```$/p' README.md | grep -v '^```' > $out/readme.h
-cc -O2 -Wall -Wextra -Werror -iquote $out hosts/c/example.c $out/libfringes.a -lm -o $out/example
-$out/example
+cc -O2 -Wall -Wextra -Werror -iquote $out hosts/c/tests/example_tests.c $out/libfringes.a -lm -o $out/example_tests
+$out/example_tests

@@ -15,11 +15,11 @@ if grep -E '^static inline .*\(.*fringes_(HeightMap|PixelList|PixelSlice)\b' dis
 fi
 
 compile() {
-  cc -O2 -Wall -Wextra -Werror -iquote dist/c "hosts/c/$1.c" dist/c/libfringes.a -lm -o "dist/$1"
+  cc -O2 -Wall -Wextra -Werror -iquote dist/c "hosts/c/$1.c" dist/c/libfringes.a -lm -o "dist/$(basename "$1")"
 }
 
-compile test
-dist/test
+compile tests/library_tests
+dist/library_tests
 
 compile demo
 cd dist

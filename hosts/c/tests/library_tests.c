@@ -1,16 +1,8 @@
 // Tests the built library through its C header.
-#include <stdio.h>
 #include <string.h>
 #include <time.h>
-#include "camera.h"
-
-#define EXPECT(condition) \
-  do { \
-    if (!(condition)) { \
-      fprintf(stderr, "%s:%d: failed: %s\n", __FILE__, __LINE__, #condition); \
-      exit(1); \
-    } \
-  } while (0)
+#include "../camera.h"
+#include "expect.h"
 
 static fringes_HeightMap measure(int width, int height, Scene *scene, double noise) {
   fringes_Capture capture = photograph(width, height, scene, noise);

@@ -4,18 +4,11 @@
 
 #include <string.h>
 #include <unistd.h>
-#include "camera.h"
+#include "../camera.h"
+#include "expect.h"
 
 // What the example wrote in its last run, to standard output and to standard error.
 static char printed[1000], complaint[1000];
-
-#define EXPECT(condition) \
-  do { \
-    if (!(condition)) { \
-      fprintf(stderr, "%s:%d: failed: %s\nThe example wrote:\n%s%s", __FILE__, __LINE__, #condition, printed, complaint); \
-      exit(1); \
-    } \
-  } while (0)
 
 // A stream that's been sent to a temporary file.
 typedef struct {
@@ -47,6 +40,7 @@ static void run_on(fringes_Capture capture, fringes_Circle circle, double noise)
   report(capture.width, capture.height, frames, capture.mask.data, circle, noise);
   restore(errors, complaint, sizeof complaint);
   restore(output, printed, sizeof printed);
+  snprintf(failure_note, sizeof failure_note, "The example wrote:\n%s%s", printed, complaint);
 }
 
 // Expects the figures to be followed by just this account of what they cover.
