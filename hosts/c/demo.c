@@ -91,14 +91,15 @@ static bool report_profile(const fringes_HeightMap *map) {
 }
 
 int main(void) {
-  fringes_Capture capture = photograph(SIZE, SIZE, mirror, MAX_ERROR);
+  Photos photos = photograph(twelve_bit_camera(MAX_ERROR), SIZE, SIZE, mirror);
+  fringes_Capture capture = capture_of(photos);
   double noise = MAX_ERROR / sqrt(3);  // The standard deviation, in counts, of errors that are spread evenly.
   fringes_Settings settings = fringes_default_settings();
   settings.top_count = 4095;           // The camera has 12 bits.
   settings.min_width = 5;              // Noise seldom makes a bridge this wide.
   settings.min_amplitude = 5 * noise;  // For shifts 90 degrees apart. Closer ones need more.
   fringes_HeightMapOrProblem result = fringes_measure(&capture, &settings);
-  free_capture(&capture);
+  free_photos(photos);
   if (result.kind == fringes_HeightMapOrProblem_failed) {
     complain("measure", result.failed);
     return 1;

@@ -33,11 +33,10 @@ static void restore(Diversion diversion, char *text, size_t size) {
   fclose(diversion.file);
 }
 
-static void run_on(fringes_Capture capture, fringes_Circle circle, double noise) {
-  const uint16_t *frames[4];
-  for (int k = 0; k < 4; k++) frames[k] = capture.frames.data[k].data;
+static void run_on(Photos photos, fringes_Circle circle, double noise) {
+  const uint16_t *frames[4] = {photos.frames[0], photos.frames[1], photos.frames[2], photos.frames[3]};
   Diversion output = divert(stdout), errors = divert(stderr);
-  report(capture.width, capture.height, frames, capture.mask.data, circle, noise);
+  report(photos.width, photos.height, frames, photos.mask, circle, noise);
   restore(errors, complaint, sizeof complaint);
   restore(output, printed, sizeof printed);
   snprintf(failure_note, sizeof failure_note, "The example wrote:\n%s%s", printed, complaint);
@@ -64,18 +63,11 @@ static void expect_pure_focus(int nm) {
 
 enum { SIZE = 300, AREA = SIZE * SIZE };
 
-// The picture that a test builds, and the mirror in it.
-static uint16_t frames[4][AREA];
-static uint8_t mask[AREA];
+// The photos that a test builds, and the mirror in them.
+static Photos photos;
 static const fringes_Circle rim = {150, 150, 140};
 
-static void run_with_noise(fringes_Circle circle, double noise) {
-  fringes_Capture capture = {.width = SIZE, .height = SIZE, .mask = {mask, AREA}};
-  for (int k = 0; k < 4; k++) capture.frames.data[k] = (fringes_U16Slice){frames[k], AREA};
-  run_on(capture, circle, noise);
-}
-
-static void run(fringes_Circle circle) { run_with_noise(circle, 10); }
+static void run(fringes_Circle circle) { run_on(photos, circle, 10); }
 
 static bool is_in(fringes_Circle circle, int at) {
   return pow(at % SIZE - circle.center_x, 2) + pow(at / SIZE - circle.center_y, 2) <= pow(circle.radius, 2);
@@ -86,22 +78,24 @@ typedef struct {
   double focus, astigmatism, tilt;
 } Figure;
 
-static void expose(int at, fringes_Circle circle, Figure figure) {
+// Unmasks a pixel, and gives it fringes of 1,000 counts from the example's green laser.
+static void light(int at, fringes_Circle circle, Figure figure) {
   int x = at % SIZE, y = at / SIZE;
   double u = (x - circle.center_x) / circle.radius, v = (y - circle.center_y) / circle.radius;
   double nm = figure.focus * (2 * u * u + 2 * v * v - 1) + figure.astigmatism * (u * u - v * v) + figure.tilt * x;
-  for (int k = 0; k < 4; k++) frames[k][at] = lround(1800 + 1000 * cos(2 * M_PI * (nm / 266 + k / 4.0)));
+  Camera camera = twelve_bit_camera(0);
+  expose(&camera, &photos, at, (Spot){.cycles = nm / 266, .contrast = 1000 / camera.background});
 }
 
 static void darken(int at) {
-  for (int k = 0; k < 4; k++) frames[k][at] = 60;
+  for (int k = 0; k < 4; k++) photos.frames[k][at] = 60;
 }
 
 // All outside the rim is dark, and masked.
 static void photograph_mirror(Figure figure) {
   for (int at = 0; at < AREA; at++) {
-    mask[at] = is_in(rim, at);
-    if (mask[at]) expose(at, rim, figure);
+    photos.mask[at] = is_in(rim, at);
+    if (photos.mask[at]) light(at, rim, figure);
     else darken(at);
   }
 }
@@ -113,7 +107,8 @@ static double gaussian(void) {
 
 static void add_noise(double deviation) {
   for (int k = 0; k < 4; k++) {
-    for (int at = 0; at < AREA; at++) frames[k][at] = lround(fmax(0, frames[k][at] + deviation * gaussian()));
+    uint16_t *frame = photos.frames[k];
+    for (int at = 0; at < AREA; at++) frame[at] = lround(fmax(0, frame[at] + deviation * gaussian()));
   }
 }
 
@@ -126,10 +121,10 @@ static Spot bowl(int x, int y) {
 }
 
 static void test_a_bowl_with_no_mask(void) {
-  fringes_Capture capture = photograph(300, 240, bowl, 0);
+  Photos unmasked = photograph(twelve_bit_camera(0), 300, 240, bowl);
   fringes_Circle circle = {150, 120, 100};
-  run_on(capture, circle, 10);
-  free_capture(&capture);
+  run_on(unmasked, circle, 10);
+  free_photos(unmasked);
   EXPECT(strstr(printed, "Focus 315 nm leaves an RMS of 12 nm and a peak-to-valley of 59 nm\n") == printed);
   expect_coverage(circle, 1, 100, false);
 }
@@ -138,7 +133,7 @@ static void test_struts_do_not_change_the_figures(void) {
   for (int struts = 0; struts <= 2; struts++) {
     photograph_mirror((Figure){.focus = 315, .astigmatism = 30});
     for (int at = 0; at < AREA; at++) {
-      if ((struts >= 1 && abs(at % SIZE - 150) <= 2) || (struts == 2 && abs(at / SIZE - 150) <= 2)) mask[at] = 0;
+      if ((struts >= 1 && abs(at % SIZE - 150) <= 2) || (struts == 2 && abs(at / SIZE - 150) <= 2)) photos.mask[at] = 0;
     }
     run(rim);
     EXPECT(strstr(printed, "Focus 315 nm leaves an RMS of 12 nm and a peak-to-valley of 59 nm\n") == printed);
@@ -166,7 +161,7 @@ static void test_a_mirror_that_is_too_deep_to_count_warns(void) {
 
 static void test_a_repeated_frame_warns(void) {
   photograph_mirror((Figure){.focus = 100, .tilt = 5});
-  memcpy(frames[1], frames[0], sizeof frames[0]);
+  memcpy(photos.frames[1], photos.frames[0], AREA * sizeof(uint16_t));
   run(rim);
   EXPECT(strstr(printed, " 43% ") && strstr(printed, "Warning"));
 }
@@ -191,14 +186,14 @@ static void test_a_failure_prints_its_explanation_and_no_figures(void) {
 
 static void test_a_noise_of_zero_is_refused(void) {
   photograph_mirror((Figure){.focus = 315, .astigmatism = 30});
-  run_with_noise(rim, 0);
+  run_on(photos, rim, 0);
   EXPECT(!*printed && !strcmp(complaint, "a setting is outside its range\n"));
 }
 
 static void test_a_circle_that_runs_off_the_picture_gives_no_warning(void) {
   photograph_mirror((Figure){.focus = 315, .astigmatism = 30});
-  fringes_Capture top_half = {.width = SIZE, .height = SIZE / 2, .mask = {mask, AREA / 2}};
-  for (int k = 0; k < 4; k++) top_half.frames.data[k] = (fringes_U16Slice){frames[k], AREA / 2};
+  Photos top_half = photos;
+  top_half.height = SIZE / 2;
   run_on(top_half, rim, 10);
   EXPECT(strstr(printed, "Focus 328 nm leaves an RMS of 4 nm and a peak-to-valley of 18 nm\n") == printed);
   expect_coverage(rim, 1, 100, false);
@@ -208,8 +203,7 @@ static void test_a_circle_that_runs_off_the_picture_gives_no_warning(void) {
 static const fringes_Circle around_all = {150, 150, 220};
 
 static void photograph_flat(void) {
-  memset(mask, 1, sizeof mask);
-  for (int at = 0; at < AREA; at++) expose(at, around_all, (Figure){0});
+  for (int at = 0; at < AREA; at++) light(at, around_all, (Figure){0});
 }
 
 static void test_the_share_is_judged_before_it_is_rounded(void) {
@@ -228,12 +222,12 @@ static void test_an_island_needs_a_whole_hundredth(void) {
   photograph_flat();
   for (int at = 0; at < AREA; at++) {
     int x = at % SIZE, y = at / SIZE;
-    if ((x == 33 && y <= 27) || (y == 27 && x <= 33) || at >= AREA - 839) mask[at] = 0;
+    if ((x == 33 && y <= 27) || (y == 27 && x <= 33) || at >= AREA - 839) photos.mask[at] = 0;
   }
   run(around_all);
   expect_coverage(around_all, 2, 100, false);
 
-  mask[AREA - 839] = 1;
+  photos.mask[AREA - 839] = 1;
   run(around_all);
   expect_coverage(around_all, 1, 99, false);
 }
@@ -263,7 +257,7 @@ static void test_noise_beside_the_rim_does_not_set_the_peak_to_valley(void) {
   for (int seed = 1; seed <= 20; seed++) {
     srand(seed);
     photograph_mirror((Figure){.tilt = 5});
-    for (int at = 0; at < AREA; at++) mask[at] = is_in(wide, at);
+    for (int at = 0; at < AREA; at++) photos.mask[at] = is_in(wide, at);
     add_noise(10);
     run(wide);
     EXPECT(printed_peak_to_valley() <= 4);
@@ -281,12 +275,12 @@ static void test_any_noisy_surround_is_left_out(void) {
     int noise = between(2, 80), lit = 0, unmasked = 0;
     photograph_mirror((Figure){.tilt = between(-20, 20)});
     for (int at = 0; at < AREA; at++) {
-      lit += mask[at];
-      mask[at] = is_in(wide, at);
-      unmasked += mask[at];
+      lit += photos.mask[at];
+      photos.mask[at] = is_in(wide, at);
+      unmasked += photos.mask[at];
     }
     add_noise(noise);
-    run_with_noise(wide, noise);
+    run_on(photos, wide, noise);
 
     // The noise moves the flat's own heights by this much, and hardly ever by 5.5 times as much.
     double deviation_nm = noise / sqrt(2) / 1000 * 266 / (2 * M_PI);
@@ -301,9 +295,9 @@ static void test_any_noisy_surround_is_left_out(void) {
 // Fringes are only refused if their amplitude, which is 1,000, is under five times the noise.
 static void test_fringes_need_five_times_the_noise(void) {
   photograph_flat();
-  run_with_noise(around_all, 200);
+  run_on(photos, around_all, 200);
   expect_coverage(around_all, 1, 100, false);
-  run_with_noise(around_all, 200.1);
+  run_on(photos, around_all, 200.1);
   expect_failure(fringes_Problem_cannot_fit);
 }
 
@@ -338,13 +332,13 @@ static void test_any_broken_mirror_has_its_true_focus_and_coverage(void) {
     int lit = 0, unmasked = 0;
     for (int at = 0; at < AREA; at++) {
       int column = columns[at % SIZE], row = rows[at / SIZE];
-      mask[at] = column != MASKED && row != MASKED;
-      unmasked += mask[at] && is_in(circle, at);
+      photos.mask[at] = column != MASKED && row != MASKED;
+      unmasked += photos.mask[at] && is_in(circle, at);
       if (column < 0 || row < 0) {
         darken(at);
         continue;
       }
-      expose(at, circle, figure);
+      light(at, circle, figure);
       lit++;
       panes[row * MAX_STRIPS + column].whole++;
       panes[row * MAX_STRIPS + column].in_circle += is_in(circle, at);
@@ -367,6 +361,7 @@ static void test_any_broken_mirror_has_its_true_focus_and_coverage(void) {
 }
 
 int main(void) {
+  photos = allocate_photos(SIZE, SIZE);
   test_a_bowl_with_no_mask();
   test_struts_do_not_change_the_figures();
   test_a_deep_mirror_has_its_whole_focus();
@@ -383,5 +378,6 @@ int main(void) {
   test_any_noisy_surround_is_left_out();
   test_fringes_need_five_times_the_noise();
   test_any_broken_mirror_has_its_true_focus_and_coverage();
+  free_photos(photos);
   puts("The example's tests passed.");
 }

@@ -4,17 +4,25 @@
 #include "../camera.h"
 #include "expect.h"
 
-static fringes_HeightMap measure(int width, int height, Scene *scene, double noise) {
-  fringes_Capture capture = photograph(width, height, scene, noise);
-  fringes_Settings settings = fringes_default_settings();
+// Expects the photos to be accepted.
+static fringes_HeightMap measure_photos(Photos photos, fringes_Settings settings) {
+  fringes_Capture capture = capture_of(photos);
   fringes_HeightMapOrProblem result = fringes_measure(&capture, &settings);
-  free_capture(&capture);  // The map doesn't borrow from the frames.
   EXPECT(result.kind == fringes_HeightMapOrProblem_ok);
   return result.ok;
 }
 
+// Measures a scene with a 12-bit camera and the default settings.
+static fringes_HeightMap measure(int width, int height, Scene *scene, double max_error) {
+  Photos photos = photograph(twelve_bit_camera(max_error), width, height, scene);
+  fringes_HeightMap map = measure_photos(photos, fringes_default_settings());
+  free_photos(photos);  // The map doesn't borrow from the frames.
+  return map;
+}
+
 static Spot strip(int x, int y) {
-  return (Spot){.cycles = 0.25 * (x + y), .contrast = x == 1 ? 0.01 : 0.9, .is_masked = x == 0};
+  (void)y;  // Every row is the same, and the compiler warns of a parameter that isn't used.
+  return (Spot){.cycles = 0.25 * x, .contrast = x == 1 ? 0.01 : 0.9, .is_masked = x == 0};
 }
 
 static void test_marks(void) {
@@ -29,8 +37,9 @@ static void test_marks(void) {
 
 // Two ridges, each half a cycle high, with a gap between them.
 static Spot ridges(int x, int y) {
+  (void)y;
   static const double cycles[] = {0, 0.25, 0.5, 0.25, 0};
-  return (Spot){.cycles = x == 5 ? 0 : cycles[x % 6] + y, .contrast = 0.9, .is_masked = x == 5};
+  return (Spot){.cycles = x == 5 ? 0 : cycles[x % 6], .contrast = 0.9, .is_masked = x == 5};
 }
 
 static void test_differences(void) {
@@ -91,7 +100,8 @@ static void expect_refusal(fringes_Capture capture, fringes_Settings settings, f
 }
 
 static void test_mistakes_are_refused(void) {
-  fringes_Capture capture = photograph(4, 1, strip, 0), too_wide = capture;
+  Photos photos = photograph(twelve_bit_camera(0), 4, 1, strip);
+  fringes_Capture capture = capture_of(photos), too_wide = capture;
   fringes_Settings settings = fringes_default_settings(), in_radians = settings, in_percent = settings;
   too_wide.width = 5;
   in_radians.shifts_degrees = (fringes_F64Array4){{0, M_PI / 2, M_PI, 3 * M_PI / 2}};
@@ -113,13 +123,17 @@ static void test_mistakes_are_refused(void) {
     bad.min_width = min_width;
     expect_refusal(capture, bad, fringes_Problem_bad_setting);
   }
-  free_capture(&capture);
+  free_photos(photos);
 }
 
-static Spot hill(int x, int y) { return (Spot){.cycles = x == 1 ? 0.25 : y, .contrast = 0.5}; }
+static Spot hill(int x, int y) {
+  (void)y;
+  return (Spot){.cycles = x == 1 ? 0.25 : 0, .contrast = 0.5};
+}
 
 static void test_a_cycle_is_at_most_a_meter(void) {
-  fringes_Capture capture = photograph(3, 1, hill, 0);
+  Photos photos = photograph(twelve_bit_camera(0), 3, 1, hill);
+  fringes_Capture capture = capture_of(photos);
   fringes_Settings settings = fringes_default_settings();
   settings.nm_per_cycle = 1000000001;
   expect_refusal(capture, settings, fringes_Problem_bad_setting);
@@ -127,12 +141,11 @@ static void test_a_cycle_is_at_most_a_meter(void) {
   expect_refusal(capture, settings, fringes_Problem_bad_setting);
 
   settings.nm_per_cycle = 1e9;
-  fringes_HeightMapOrProblem result = fringes_measure(&capture, &settings);
-  EXPECT(result.kind == fringes_HeightMapOrProblem_ok);
+  fringes_HeightMap map = measure_photos(photos, settings);
   const double heights[] = {-83333333.3, 166666666.7, -83333333.3};
-  for (int x = 0; x < 3; x++) EXPECT(fabs(result.ok.pixels.data[x].height_nm - heights[x]) < 0.1);
-  fringes_drop_HeightMap(&result.ok);
-  free_capture(&capture);
+  for (int x = 0; x < 3; x++) EXPECT(fabs(map.pixels.data[x].height_nm - heights[x]) < 0.1);
+  fringes_drop_HeightMap(&map);
+  free_photos(photos);
 }
 
 enum { WIDTH = 4000, HEIGHT = 3000 };
@@ -234,67 +247,63 @@ static void test_six_million_islands_are_numbered_in_order(void) {
 static Spot flat(int x, int y) { return (Spot){.cycles = 0.2 * x - 0.05 * y, .contrast = 0.9}; }
 
 // Expects every pixel to get this mark, and returns how long the call took.
-static clock_t time_min_width(fringes_Capture capture, int min_width, fringes_Mark mark) {
+static clock_t time_min_width(Photos photos, int min_width, fringes_Mark mark) {
   fringes_Settings settings = fringes_default_settings();
   settings.min_width = min_width;
   clock_t start = clock();
-  fringes_HeightMapOrProblem result = fringes_measure(&capture, &settings);
+  fringes_HeightMap map = measure_photos(photos, settings);
   clock_t taken = clock() - start;
 
-  EXPECT(result.kind == fringes_HeightMapOrProblem_ok);
-  for (int i = 0; i < WIDTH * HEIGHT; i++) EXPECT(result.ok.pixels.data[i].mark == mark);
-  fringes_drop_HeightMap(&result.ok);
+  for (int i = 0; i < WIDTH * HEIGHT; i++) EXPECT(map.pixels.data[i].mark == mark);
+  fringes_drop_HeightMap(&map);
   return taken;
 }
 
 // The factor of 3 is for a busy machine. Work that grew with min_width would take far longer.
 static void test_a_large_min_width_is_as_quick_as_a_small_one(void) {
-  fringes_Capture capture = photograph(WIDTH, HEIGHT, flat, 0);
-  clock_t limit = 3 * time_min_width(capture, 3, fringes_Mark_measured);
-  EXPECT(time_min_width(capture, 1500, fringes_Mark_measured) < limit);
-  EXPECT(time_min_width(capture, 3000, fringes_Mark_measured) < limit);
-  EXPECT(time_min_width(capture, 3001, fringes_Mark_too_narrow) < limit);
-  free_capture(&capture);
+  Photos photos = photograph(twelve_bit_camera(0), WIDTH, HEIGHT, flat);
+  clock_t limit = 3 * time_min_width(photos, 3, fringes_Mark_measured);
+  EXPECT(time_min_width(photos, 1500, fringes_Mark_measured) < limit);
+  EXPECT(time_min_width(photos, 3000, fringes_Mark_measured) < limit);
+  EXPECT(time_min_width(photos, 3001, fringes_Mark_too_narrow) < limit);
+  free_photos(photos);
 }
 
-// A mirror's height in nanometers, or NaN where it's masked.
-typedef double Surface(int x, int y);
+// With a cycle of this height, and a 16-bit camera that has no noise, whole nanometers are read exactly.
+enum { EXACT_CYCLE_NM = 1024 };
+static const Camera exact_camera = {.background = 32000};
 
-// How long the library took in the last call of `measure_nm`.
-static clock_t measuring_time;
+static const Spot masked_spot = {.is_masked = true};
 
-// Measures a mirror with no noise, so that whole nanometers are read exactly.
-static fringes_HeightMap measure_nm(int width, int height, Surface *surface) {
-  size_t size = (size_t)width * height;
-  uint8_t *mask = allocate(size);
-  fringes_Capture capture = {.width = width, .height = height, .mask = {mask, size}};
-  for (int k = 0; k < 4; k++) {
-    uint16_t counts[1024], *frame = allocate(size * sizeof(uint16_t));
-    for (int nm = 0; nm < 1024; nm++) counts[nm] = lround(32000 + 30000 * cos(2 * M_PI * (nm / 1024.0 + k / 4.0)));
-    for (size_t i = 0; i < size; i++) {
-      double nm = surface(i % width, i / width);
-      mask[i] = !isnan(nm);
-      frame[i] = mask[i] ? counts[(int)nm & 1023] : 0;
-    }
-    capture.frames.data[k] = (fringes_U16Slice){frame, size};
-  }
+// A height of NaN is masked.
+static Spot exact_spot(double nm) {
+  if (isnan(nm)) return masked_spot;
+  return (Spot){.cycles = nm / EXACT_CYCLE_NM, .contrast = 30000 / exact_camera.background};
+}
 
+static fringes_Settings exact_settings(void) {
   fringes_Settings settings = fringes_default_settings();
-  settings.nm_per_cycle = 1024;
-  clock_t start = clock();
-  fringes_HeightMapOrProblem result = fringes_measure(&capture, &settings);
-  measuring_time = clock() - start;
-  free_capture(&capture);
-  EXPECT(result.kind == fringes_HeightMapOrProblem_ok);
-  return result.ok;
+  settings.nm_per_cycle = EXACT_CYCLE_NM;
+  return settings;
+}
+
+// Measures a scene that's made of exact spots.
+static fringes_HeightMap measure_exactly(int width, int height, Scene *scene) {
+  Photos photos = photograph(exact_camera, width, height, scene);
+  fringes_HeightMap map = measure_photos(photos, exact_settings());
+  free_photos(photos);
+  return map;
 }
 
 static bool is_near(double found, double expected) { return fabs(found - expected) < 0.001; }
 
-static double two_hills(int x, int y) { return (const double[]){0, 6, 0, NAN, 59, 50, 59}[x] + y; }
+static Spot two_hills(int x, int y) {
+  (void)y;
+  return exact_spot((const double[]){0, 6, 0, NAN, 59, 50, 59}[x]);
+}
 
 static void test_a_listing(void) {
-  fringes_HeightMap map = measure_nm(7, 1, two_hills);
+  fringes_HeightMap map = measure_exactly(7, 1, two_hills);
   fringes_Listing listing = fringes_list_islands(&map);
   fringes_drop_HeightMap(&map);  // The listing doesn't borrow from the map.
   EXPECT(listing.islands.size == 2 && listing.pixel_count == 6 && listing.figures.is_some);
@@ -305,7 +314,10 @@ static void test_a_listing(void) {
   fringes_drop_Listing(&listing);
 }
 
-static double two_slopes(int x, int y) { return (const double[]){0, 10, 20, NAN, 0, -50, -100}[x] + 0 * y; }
+static Spot two_slopes(int x, int y) {
+  (void)y;
+  return exact_spot((const double[]){0, 10, 20, NAN, 0, -50, -100}[x]);
+}
 
 static fringes_FitOrProblem fit_island(const fringes_HeightMap *map, int64_t label, fringes_Circle circle, bool focus) {
   return fringes_remove_shapes(map, (fringes_IntSlice){&label, 1}, &circle, &(fringes_Shapes){.focus = focus});
@@ -319,7 +331,7 @@ static void expect_failure(fringes_FitOrProblem result, fringes_Problem problem)
 }
 
 static void test_bad_fits_are_refused(void) {
-  fringes_HeightMap map = measure_nm(7, 2, two_slopes);
+  fringes_HeightMap map = measure_exactly(7, 2, two_slopes);
   const fringes_Circle circle = {3, 0, 10};
   const fringes_Circle bad[] = {{3, 0, 0.5}, {3, 0, 1000000001}, {3, 0, NAN}, {INFINITY, 0, 10}, {NAN, 0, 10}};
   for (int i = 0; i < 5; i++) expect_failure(fit_island(&map, 1, bad[i], false), fringes_Problem_bad_setting);
@@ -337,15 +349,18 @@ static void test_bad_fits_are_refused(void) {
   expect_failure(fit_island(&map, 1, (fringes_Circle){3, 0, 1e9}, false), fringes_Problem_cannot_fit);
   fringes_drop_HeightMap(&map);
 
-  map = measure_nm(3, 1, two_hills);
+  map = measure_exactly(3, 1, two_hills);
   expect_failure(fit_island(&map, 1, (fringes_Circle){1, 0, 1}, false), fringes_Problem_cannot_fit);
   fringes_drop_HeightMap(&map);
 }
 
-static double level(int x, int y) { return 0 * (x + y); }
+static Spot level(int x, int y) {
+  (void)x, (void)y;
+  return exact_spot(0);
+}
 
 static void test_a_shape_that_was_not_chosen_has_no_amount(void) {
-  fringes_HeightMap map = measure_nm(2, 2, level);
+  fringes_HeightMap map = measure_exactly(2, 2, level);
   const fringes_Circle circle = {0.5, 0.5, 1};
   expect_failure(fit_island(&map, 1, circle, true), fringes_Problem_cannot_fit);
   fringes_FitOrProblem result = fit_island(&map, 1, circle, false);
@@ -355,7 +370,7 @@ static void test_a_shape_that_was_not_chosen_has_no_amount(void) {
 }
 
 static void test_listing_a_map_with_a_bad_label_can_be_survived(void) {
-  fringes_HeightMap map = measure_nm(3, 1, level);
+  fringes_HeightMap map = measure_exactly(3, 1, level);
   map.pixels.data[0].island = 2;
   EXPECT(fringes_TRY(NULL, fringes_list_islands(&map)) != fringes_RETURNED);
 
@@ -366,10 +381,10 @@ static void test_listing_a_map_with_a_bad_label_can_be_survived(void) {
   fringes_drop_HeightMap(&map);
 }
 
-static double oval_bowl(int x, int y) { return 10 * x + 23 * (x - 2) * (x - 2) + 17 * (y - 2) * (y - 2); }
+static Spot oval_bowl(int x, int y) { return exact_spot(10 * x + 23 * (x - 2) * (x - 2) + 17 * (y - 2) * (y - 2)); }
 
 static void test_neither_call_changes_or_keeps_the_given_map(void) {
-  fringes_HeightMap map = measure_nm(5, 5, oval_bowl);
+  fringes_HeightMap map = measure_exactly(5, 5, oval_bowl);
   fringes_Pixel before[25];
   memcpy(before, map.pixels.data, sizeof before);
   fringes_Listing listing = fringes_list_islands(&map);
@@ -385,9 +400,9 @@ static void test_neither_call_changes_or_keeps_the_given_map(void) {
   fringes_drop_Fit(&result.ok);
 }
 
-static double whole_flat(int x, int y) { return 3 * x - 2 * y; }
-static double tiled_flat(int x, int y) { return x % 20 == 19 || y % 20 == 19 ? NAN : whole_flat(x, y); }
-static double checkered_flat(int x, int y) { return (x + y) % 2 ? NAN : whole_flat(x, y); }
+static Spot whole_flat(int x, int y) { return exact_spot(3 * x - 2 * y); }
+static Spot tiled_flat(int x, int y) { return x % 20 == 19 || y % 20 == 19 ? masked_spot : whole_flat(x, y); }
+static Spot checkered_flat(int x, int y) { return (x + y) % 2 ? masked_spot : whole_flat(x, y); }
 
 // Expects a flat's islands to be all of one size, and to be listed within the time limit.
 static void expect_islands(const fringes_HeightMap *map, size_t count, int pixel_count, clock_t limit) {
@@ -426,24 +441,28 @@ static void expect_flat_fit(const fringes_HeightMap *map, fringes_Shapes shapes,
 
 // The factor of 2 is for a busy machine. A pass over the map for each island would take far longer.
 static void test_figures_are_quick_however_many_islands(void) {
-  fringes_HeightMap map = measure_nm(WIDTH, HEIGHT, whole_flat);
-  clock_t limit = 2 * measuring_time;
+  Photos photos = photograph(exact_camera, WIDTH, HEIGHT, whole_flat);
+  clock_t start = clock();
+  fringes_HeightMap map = measure_photos(photos, exact_settings());
+  clock_t limit = 2 * (clock() - start);
+  free_photos(photos);
+
   expect_islands(&map, 1, WIDTH * HEIGHT, limit);
   expect_flat_fit(&map, (fringes_Shapes){true, true, true, true}, limit);
   fringes_drop_HeightMap(&map);
 
-  map = measure_nm(WIDTH, HEIGHT, tiled_flat);
+  map = measure_exactly(WIDTH, HEIGHT, tiled_flat);
   expect_islands(&map, 30000, 361, limit);
   expect_flat_fit(&map, (fringes_Shapes){0}, limit);
   fringes_drop_HeightMap(&map);
 
-  map = measure_nm(WIDTH, HEIGHT, checkered_flat);
+  map = measure_exactly(WIDTH, HEIGHT, checkered_flat);
   expect_islands(&map, 6000000, 1, limit);
   expect_failure(fit_all(&map, (fringes_Shapes){0}, limit), fringes_Problem_cannot_fit);
   fringes_drop_HeightMap(&map);
 }
 
-static double holed_bowl(int x, int y) { return x == 2 && y == 2 ? NAN : oval_bowl(x, y); }
+static Spot holed_bowl(int x, int y) { return x == 2 && y == 2 ? masked_spot : oval_bowl(x, y); }
 
 // The numbers are the column and row of the start, of the end and of the zero.
 static fringes_ProfileOrProblem take_profile(const fringes_HeightMap *map, const int64_t numbers[6]) {
@@ -453,7 +472,7 @@ static fringes_ProfileOrProblem take_profile(const fringes_HeightMap *map, const
 }
 
 static void test_a_profile_neither_changes_nor_keeps_the_given_map(void) {
-  fringes_HeightMap map = measure_nm(5, 5, holed_bowl);
+  fringes_HeightMap map = measure_exactly(5, 5, holed_bowl);
   fringes_Pixel before[25];
   memcpy(before, map.pixels.data, sizeof before);
   fringes_ProfileOrProblem result = take_profile(&map, (int64_t[]){0, 2, 4, 2, 1, 2});
@@ -474,7 +493,7 @@ static void expect_bad_pixel(const fringes_HeightMap *map, const int64_t numbers
 }
 
 static void test_bad_pixels_are_refused(void) {
-  fringes_HeightMap map = measure_nm(5, 5, holed_bowl);
+  fringes_HeightMap map = measure_exactly(5, 5, holed_bowl);
   const int64_t bad[][6] = {{-1, 2, 4, 2, 1, 2}, {0, 5, 4, 2, 1, 2}, {0, 2, 5, 2, 1, 2},
                             {0, 2, 4, -1, 1, 2}, {0, 2, 4, 2, 5, 0}, {0, 2, 4, 2, 2, 2}};
   for (int i = 0; i < 6; i++) expect_bad_pixel(&map, bad[i]);
@@ -490,7 +509,7 @@ static void test_bad_pixels_are_refused(void) {
 }
 
 static void test_a_full_size_diagonal_is_quicker_than_a_listing(void) {
-  fringes_HeightMap map = measure_nm(WIDTH, HEIGHT, whole_flat);
+  fringes_HeightMap map = measure_exactly(WIDTH, HEIGHT, whole_flat);
   clock_t start = clock();
   fringes_Listing listing = fringes_list_islands(&map);
   clock_t listed = clock();
