@@ -2,91 +2,73 @@
 A library for C that turns four phase-shifted photographs of a mirror's fringes into its height map. It finds each pixel's phase, restores the whole cycles by working outward from the most reliable pixels, removes the overall tilt, and marks the spots that it doubts. It then gives the mirror's RMS and peak-to-valley, and its profile along a line, and can fit and remove focus, astigmatism, coma and spherical aberration.
 
 ## Try it
-    stet release fringes.stet --lib c -o out
-    cc -O2 -iquote out hosts/c/demo.c out/libfringes.a -lm -o out/demo
-    (cd out && ./demo)
+Start from hosts/c/example.c. These commands build the library and the example, and run it:
 
-The demo photographs a simulated mirror, prints its figures and the peak-to-valley of one profile, and writes heights.csv and the picture heights.ppm in out/. To use a real camera, start from hosts/c/demo.c, and fill in the capture yourself:
+    stet release fringes.stet --lib c -o out
+    cc -O2 -iquote out hosts/c/example.c out/libfringes.a -lm -o out/example
+    out/example
+
+It prints:
+
+```text
+Focus 315 nm leaves an RMS of 12 nm and a peak-to-valley of 60 nm
+Circle: center (150, 150), radius 140
+The fit used 100% of its unmasked pixels, on 1 island
+```
+
+Here is the whole file. The helpers that it calls are beside it, in lab.h and camera.h.
 
 ```c
-#include "fringes.h"
-#include <math.h>
-#include <stdio.h>
-
-static void complain(fringes_Problem problem) {
-  fringes_Text reason = fringes_explain(problem);
-  fprintf(stderr, "%.*s\n", (int)reason.size, reason.data);
-  fringes_drop_Text(&reason);
-}
-
-// Counts the unmasked pixels that are inside the circle or on it, as a fit judges that.
-static int64_t count_unmasked(const fringes_HeightMap *map, fringes_Circle circle) {
-  double reach = circle.radius + 1e-15 * (circle.radius + fabs(circle.center_x) + fabs(circle.center_y));
-  int64_t count = 0;
-  for (size_t i = 0; i < map->pixels.size; i++) {
-    double across = i % map->width - circle.center_x, down = i / map->width - circle.center_y;
-    bool is_inside = across * across + down * down <= reach * reach;
-    if (is_inside && map->pixels.data[i].mark != fringes_Mark_masked) count++;
-  }
-  return count;
-}
-
-// Prints the mirror's figures with the focus removed, and how much of the mirror they cover.
-static void print_figures(const fringes_HeightMap *map, fringes_Circle circle) {
-  // Struts cut a mirror up, so take every island that has a hundredth of the measured pixels.
-  fringes_Listing listing = fringes_list_islands(map);
-  int64_t labels[100];  // No more islands than this can be so large.
-  size_t count = 0;
-  for (size_t i = 0; i < listing.islands.size; i++) {
-    if (100 * listing.islands.data[i].pixel_count >= listing.pixel_count) labels[count++] = i + 1;
-  }
-  fringes_drop_Listing(&listing);
-
-  fringes_Shapes shapes = {.focus = true};
-  fringes_FitOrProblem fit = fringes_remove_shapes(map, (fringes_IntSlice){labels, count}, &circle, &shapes);
-  if (fit.kind == fringes_FitOrProblem_failed) {
-    complain(fit.failed);
-    return;
-  }
-
-  listing = fringes_list_islands(&fit.ok.map);
-  fringes_Figures left = listing.figures.value;  // A fit's map always has an island.
-  double percent = 100.0 * listing.pixel_count / count_unmasked(map, circle);
-  printf("Focus %ld nm leaves an RMS of %ld nm and a peak-to-valley of %ld nm\n",
-         lround(fit.ok.amounts.focus_nm.value), lround(left.rms_nm), lround(left.peak_to_valley_nm));
-  printf("Circle: center (%.15g, %.15g), radius %.15g\n", circle.center_x, circle.center_y, circle.radius);
-  printf("The fit used %ld%% of its unmasked pixels, on %zu island%s\n", lround(percent),
-         listing.islands.size, listing.islands.size == 1 ? "" : "s");
-  if (percent < 90) puts("Warning: these figures are for only part of the mirror");
-  fringes_drop_Listing(&listing);
-  fringes_drop_Fit(&fit.ok);
-}
+// Start here. This measures a simulated mirror, and prints its figures.
+#include "lab.h"
+#include "camera.h"  // A simulated camera, which a real one replaces.
 
 // Each frame has width * height brightnesses, row by row. The mask is 0 where there's no mirror.
 // The circle is the mirror's rim, in pixels. The noise is the camera's, as a standard deviation in
-// counts, and is above 0.
-void report(int width, int height, const uint16_t *frames[4], const uint8_t *mask, fringes_Circle circle,
+// counts, and is above 0. Returns false if there are no figures to print.
+bool report(int width, int height, const uint16_t *frames[4], const uint8_t *mask, fringes_Circle circle,
             double noise) {
   size_t size = (size_t)width * height;
   fringes_Capture capture = {.width = width, .height = height, .mask = {mask, size}};
   for (int k = 0; k < 4; k++) capture.frames.data[k] = (fringes_U16Slice){frames[k], size};
 
-  fringes_Settings settings = fringes_default_settings();
-  settings.nm_per_cycle = 532.0 / 2;   // A green laser.
-  settings.top_count = 4095;           // A 12-bit camera.
-  settings.min_width = 5;              // Cuts the thin bridges that noise makes.
-  settings.min_amplitude = 5 * noise;  // For shifts 90 degrees apart. Closer ones need more.
+  fringes_Settings settings = settings_for_noise(noise);
+  settings.nm_per_cycle = 532.0 / 2;  // A green laser.
+  settings.top_count = 4095;          // A 12-bit camera.
 
   fringes_HeightMapOrProblem result = fringes_measure(&capture, &settings);
   if (result.kind == fringes_HeightMapOrProblem_failed) {
     complain(result.failed);
-    return;
+    return false;
   }
 
-  print_figures(&result.ok, circle);
+  bool is_printed = print_figures(&result.ok, circle);
   fringes_drop_HeightMap(&result.ok);
+  return is_printed;
+}
+
+// A round mirror with 315 nm of focus and 30 nm of astigmatism.
+static Spot mirror(int x, int y) {
+  double u = (x - 150) / 140.0, v = (y - 150) / 140.0;
+  double nm = 315 * (2 * u * u + 2 * v * v - 1) + 30 * (u * u - v * v);
+  return (Spot){.cycles = nm / 266, .contrast = 0.8, .is_masked = hypot(u, v) > 1};
+}
+
+int main(void) {
+  Photos photos = photograph(twelve_bit_camera(17), 300, 300, mirror);
+  double noise = 10;  // That's the standard deviation of errors of up to 17 counts.
+
+  const uint16_t *frames[4] = {photos.frames[0], photos.frames[1], photos.frames[2], photos.frames[3]};
+  fringes_Circle circle = {.center_x = 150, .center_y = 150, .radius = 140};
+  bool is_printed = report(photos.width, photos.height, frames, photos.mask, circle, noise);
+  free_photos(photos);
+  return is_printed ? 0 : 1;
 }
 ```
+
+To measure a real mirror, copy example.c and lab.h. Set your laser and your camera's top count in `report`, and have `main` pass it your own frames, mask, circle and noise.
+
+hosts/c/demo.c shows the other calls, on a damaged mirror. It builds in the same way, prints more figures and a profile's peak-to-valley, and writes heights.csv and the picture heights.ppm in the current folder.
 
 The example's percentage is of what the camera saw and your mask let through. So it doesn't fall for a part of the mirror that's masked, or outside the picture. If it warns of a deep mirror, don't trust the focus either, since the fit may have used islands whose fringes are too close to count. Mask what lies beyond the `too_steep` band, and measure again.
 

@@ -1,10 +1,10 @@
-// Tests README.md's example, which test/example.sh copies to readme.h. That comes first, so
-// that it can't lean on another file's headers.
-#include "readme.h"
+// Tests the example's `report`. The example's `main` is renamed, since this file has its own.
+#define main example_main
+#include "../example.c"
+#undef main
 
 #include <string.h>
 #include <unistd.h>
-#include "../camera.h"
 #include "expect.h"
 
 // What the example wrote in its last run, to standard output and to standard error.
@@ -36,10 +36,11 @@ static void restore(Diversion diversion, char *text, size_t size) {
 static void run_on(Photos photos, fringes_Circle circle, double noise) {
   const uint16_t *frames[4] = {photos.frames[0], photos.frames[1], photos.frames[2], photos.frames[3]};
   Diversion output = divert(stdout), errors = divert(stderr);
-  report(photos.width, photos.height, frames, photos.mask, circle, noise);
+  bool is_printed = report(photos.width, photos.height, frames, photos.mask, circle, noise);
   restore(errors, complaint, sizeof complaint);
   restore(output, printed, sizeof printed);
   snprintf(failure_note, sizeof failure_note, "The example wrote:\n%s%s", printed, complaint);
+  EXPECT(is_printed == (*printed != 0));
 }
 
 // Expects the figures to be followed by just this account of what they cover.
