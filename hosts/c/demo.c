@@ -1,5 +1,6 @@
-// Measures a simulated mirror, prints its figures, and writes heights.csv and heights.ppm in the current folder.
-#include <stdio.h>
+// Shows the calls that example.c leaves out, on a damaged mirror. It prints the figures and a profile's
+// peak-to-valley, and writes heights.csv and heights.ppm in the current folder.
+#include "lab.h"
 #include "camera.h"
 
 enum { SIZE = 400, MAX_ERROR = 40 };
@@ -23,10 +24,9 @@ static bool save(const char *name, const void *data, size_t size) {
   return is_saved;
 }
 
-static void complain(const char *job, fringes_Problem problem) {
-  fringes_Text reason = fringes_explain(problem);
-  fprintf(stderr, "Can't %s: %.*s\n", job, (int)reason.size, reason.data);
-  fringes_drop_Text(&reason);
+static void say_cannot(const char *job, fringes_Problem problem) {
+  fprintf(stderr, "Can't %s: ", job);
+  complain(problem);
 }
 
 // Left to itself, printf would round a tiny negative number to -0.0.
@@ -35,7 +35,7 @@ static double rounded(double number, int places) {
   return units == 0 ? 0 : units / scale;
 }
 
-static void print_figures(const char *title, const fringes_Listing *listing) {
+static void print_listing(const char *title, const fringes_Listing *listing) {
   if (!listing->figures.is_some) return;
   fringes_Figures figures = listing->figures.value;
   printf("%s: RMS %.1f nm, peak-to-valley %.1f nm, trimmed %.1f nm, on %zu islands\n", title, figures.rms_nm,
@@ -45,22 +45,16 @@ static void print_figures(const char *title, const fringes_Listing *listing) {
 // Prints the map's figures, and then its focus and astigmatism and the figures of what they leave.
 static bool report_figures(const fringes_HeightMap *map) {
   fringes_Listing listing = fringes_list_islands(map);
-  print_figures("As measured", &listing);
-
-  // The strut cuts the mirror in two, so take every island that's more than a speck.
-  int64_t *labels = allocate((listing.islands.size + 1) * sizeof(int64_t));
-  size_t count = 0;
-  for (size_t i = 0; i < listing.islands.size; i++) {
-    if (listing.islands.data[i].pixel_count >= listing.pixel_count / 100) labels[count++] = i + 1;
-  }
+  print_listing("As measured", &listing);
+  int64_t room[MAX_LARGE_ISLANDS];
+  fringes_IntSlice labels = large_islands(&listing, room);
   fringes_drop_Listing(&listing);
 
   fringes_Circle circle = {.center_x = 200, .center_y = 200, .radius = 190};
   fringes_Shapes shapes = {.focus = true, .astigmatism = true};
-  fringes_FitOrProblem fit = fringes_remove_shapes(map, (fringes_IntSlice){labels, count}, &circle, &shapes);
-  free(labels);
+  fringes_FitOrProblem fit = fringes_remove_shapes(map, labels, &circle, &shapes);
   if (fit.kind == fringes_FitOrProblem_failed) {
-    complain("fit", fit.failed);
+    say_cannot("fit", fit.failed);
     return false;
   }
 
@@ -68,7 +62,7 @@ static bool report_figures(const fringes_HeightMap *map) {
   printf("Shapes removed: focus %.1f nm, astigmatism %.1f and %.1f nm\n", rounded(amounts.focus_nm.value, 1),
          rounded(amounts.astigmatism_0_nm.value, 1), rounded(amounts.astigmatism_45_nm.value, 1));
   listing = fringes_list_islands(&fit.ok.map);
-  print_figures("What's left", &listing);
+  print_listing("What's left", &listing);
   fringes_drop_Listing(&listing);
   fringes_drop_Fit(&fit.ok);
   return true;
@@ -80,7 +74,7 @@ static bool report_profile(const fringes_HeightMap *map) {
   fringes_Place zero = {.column = 240, .row = 200};
   fringes_ProfileOrProblem profile = fringes_take_profile(map, &start, &end, &zero);
   if (profile.kind == fringes_ProfileOrProblem_failed) {
-    complain("take a profile", profile.failed);
+    say_cannot("take a profile", profile.failed);
     return false;
   }
 
@@ -94,14 +88,12 @@ int main(void) {
   Photos photos = photograph(twelve_bit_camera(MAX_ERROR), SIZE, SIZE, mirror);
   fringes_Capture capture = capture_of(photos);
   double noise = MAX_ERROR / sqrt(3);  // The standard deviation, in counts, of errors that are spread evenly.
-  fringes_Settings settings = fringes_default_settings();
-  settings.top_count = 4095;           // The camera has 12 bits.
-  settings.min_width = 5;              // Noise seldom makes a bridge this wide.
-  settings.min_amplitude = 5 * noise;  // For shifts 90 degrees apart. Closer ones need more.
+  fringes_Settings settings = settings_for_noise(noise);
+  settings.top_count = 4095;  // The camera has 12 bits.
   fringes_HeightMapOrProblem result = fringes_measure(&capture, &settings);
   free_photos(photos);
   if (result.kind == fringes_HeightMapOrProblem_failed) {
-    complain("measure", result.failed);
+    say_cannot("measure", result.failed);
     return 1;
   }
 
