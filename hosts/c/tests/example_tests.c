@@ -167,7 +167,7 @@ static void test_a_repeated_frame_warns(void) {
   EXPECT(strstr(printed, " 43% ") && strstr(printed, "Warning"));
 }
 
-static void expect_failure(fringes_Problem problem) {
+static void expect_complaint(fringes_Problem problem) {
   fringes_Text reason = fringes_explain(problem);
   EXPECT(!*printed && strlen(complaint) == reason.size + 1 && !memcmp(complaint, reason.data, reason.size));
   fringes_drop_Text(&reason);
@@ -176,13 +176,13 @@ static void expect_failure(fringes_Problem problem) {
 static void test_a_failure_prints_its_explanation_and_no_figures(void) {
   photograph_mirror((Figure){0});
   run((fringes_Circle){150, 150, NAN});
-  expect_failure(fringes_Problem_bad_setting);
+  expect_complaint(fringes_Problem_bad_setting);
   run((fringes_Circle){1000, 150, 140});
-  expect_failure(fringes_Problem_cannot_fit);
+  expect_complaint(fringes_Problem_cannot_fit);
 
   for (int at = 0; at < AREA; at++) darken(at);
   run(rim);
-  expect_failure(fringes_Problem_cannot_fit);
+  expect_complaint(fringes_Problem_cannot_fit);
 }
 
 static void test_a_noise_of_zero_is_refused(void) {
@@ -299,7 +299,7 @@ static void test_fringes_need_five_times_the_noise(void) {
   run_on(photos, around_all, 200);
   expect_coverage(around_all, 1, 100, false);
   run_on(photos, around_all, 200.1);
-  expect_failure(fringes_Problem_cannot_fit);
+  expect_complaint(fringes_Problem_cannot_fit);
 }
 
 enum { DARK = -1, MASKED = -2, MAX_STRIPS = SIZE / 5 };

@@ -91,12 +91,17 @@ static void test_each_setting_reaches_the_library(void) {
   }
 }
 
-static void expect_refusal(fringes_Capture capture, fringes_Settings settings, fringes_Problem problem) {
+static void test_each_problem_has_an_explanation(void) {
+  for (fringes_Problem problem = 0; problem <= fringes_Problem_bad_pixel; problem++) {
+    fringes_Text reason = fringes_explain(problem);
+    EXPECT(reason.size > 0);
+    fringes_drop_Text(&reason);
+  }
+}
+
+static void expect_measure_fails(fringes_Capture capture, fringes_Settings settings, fringes_Problem problem) {
   fringes_HeightMapOrProblem result = fringes_measure(&capture, &settings);
   EXPECT(result.kind == fringes_HeightMapOrProblem_failed && result.failed == problem);
-  fringes_Text reason = fringes_explain(result.failed);
-  EXPECT(reason.size > 0);
-  fringes_drop_Text(&reason);
 }
 
 static void test_mistakes_are_refused(void) {
@@ -107,21 +112,21 @@ static void test_mistakes_are_refused(void) {
   in_radians.shifts_degrees = (fringes_F64Array4){{0, M_PI / 2, M_PI, 3 * M_PI / 2}};
   in_percent.min_contrast = 10;
 
-  expect_refusal(too_wide, settings, fringes_Problem_wrong_size);
-  expect_refusal((fringes_Capture){0}, settings, fringes_Problem_wrong_size);
-  expect_refusal(capture, in_radians, fringes_Problem_bad_shifts);
-  expect_refusal(capture, in_percent, fringes_Problem_bad_setting);
+  expect_measure_fails(too_wide, settings, fringes_Problem_wrong_size);
+  expect_measure_fails((fringes_Capture){0}, settings, fringes_Problem_wrong_size);
+  expect_measure_fails(capture, in_radians, fringes_Problem_bad_shifts);
+  expect_measure_fails(capture, in_percent, fringes_Problem_bad_setting);
 
   const int64_t top_counts[] = {0, -1, 65536};
   for (int i = 0; i < 3; i++) {
     fringes_Settings bad = settings;
     bad.top_count = top_counts[i];
-    expect_refusal(capture, bad, fringes_Problem_bad_setting);
+    expect_measure_fails(capture, bad, fringes_Problem_bad_setting);
   }
   for (int min_width = -1; min_width <= 0; min_width++) {
     fringes_Settings bad = settings;
     bad.min_width = min_width;
-    expect_refusal(capture, bad, fringes_Problem_bad_setting);
+    expect_measure_fails(capture, bad, fringes_Problem_bad_setting);
   }
   free_photos(photos);
 }
@@ -136,9 +141,9 @@ static void test_a_cycle_is_at_most_a_meter(void) {
   fringes_Capture capture = capture_of(photos);
   fringes_Settings settings = fringes_default_settings();
   settings.nm_per_cycle = 1000000001;
-  expect_refusal(capture, settings, fringes_Problem_bad_setting);
+  expect_measure_fails(capture, settings, fringes_Problem_bad_setting);
   settings.nm_per_cycle = 1e308;
-  expect_refusal(capture, settings, fringes_Problem_bad_setting);
+  expect_measure_fails(capture, settings, fringes_Problem_bad_setting);
 
   settings.nm_per_cycle = 1e9;
   fringes_HeightMap map = measure_photos(photos, settings);
@@ -174,8 +179,8 @@ static void test_a_full_size_mirror_has_its_true_shape(void) {
   fringes_drop_HeightMap(&map);
 }
 
-// The whole profile has as long as the map took to make, which is thousands of times what it needs.
-static void test_a_profile_across_a_full_size_mirror_is_quick(void) {
+// The whole row has as long as the map took to make, which is thousands of times what it needs.
+static void test_differences_along_a_full_size_row_are_quick(void) {
   clock_t start = clock();
   fringes_HeightMap map = measure(WIDTH, HEIGHT, dish, 0);
   clock_t deadline = clock() + (clock() - start);
@@ -323,34 +328,32 @@ static fringes_FitOrProblem fit_island(const fringes_HeightMap *map, int64_t lab
   return fringes_remove_shapes(map, (fringes_IntSlice){&label, 1}, &circle, &(fringes_Shapes){.focus = focus});
 }
 
-static void expect_failure(fringes_FitOrProblem result, fringes_Problem problem) {
+static void expect_fit_fails(fringes_FitOrProblem result, fringes_Problem problem) {
   EXPECT(result.kind == fringes_FitOrProblem_failed && result.failed == problem);
-  fringes_Text reason = fringes_explain(result.failed);
-  EXPECT(reason.size > 0);
-  fringes_drop_Text(&reason);
 }
 
 static void test_bad_fits_are_refused(void) {
   fringes_HeightMap map = measure_exactly(7, 2, two_slopes);
   const fringes_Circle circle = {3, 0, 10};
   const fringes_Circle bad[] = {{3, 0, 0.5}, {3, 0, 1000000001}, {3, 0, NAN}, {INFINITY, 0, 10}, {NAN, 0, 10}};
-  for (int i = 0; i < 5; i++) expect_failure(fit_island(&map, 1, bad[i], false), fringes_Problem_bad_setting);
-  expect_failure(fit_island(&map, 3, bad[0], false), fringes_Problem_bad_setting);
+  for (int i = 0; i < 5; i++) expect_fit_fails(fit_island(&map, 1, bad[i], false), fringes_Problem_bad_setting);
+  expect_fit_fails(fit_island(&map, 3, bad[0], false), fringes_Problem_bad_setting);
 
   const int64_t labels[] = {0, -1, 1, 3};
   const fringes_IntSlice lists[] = {{labels, 1}, {labels + 1, 1}, {labels + 3, 1}, {labels + 2, 2}};
   const fringes_Shapes none = {0};
   for (int i = 0; i < 4; i++) {
-    expect_failure(fringes_remove_shapes(&map, lists[i], &circle, &none), fringes_Problem_bad_island);
+    expect_fit_fails(fringes_remove_shapes(&map, lists[i], &circle, &none), fringes_Problem_bad_island);
   }
 
-  expect_failure(fringes_remove_shapes(&map, (fringes_IntSlice){NULL, 0}, &circle, &none), fringes_Problem_cannot_fit);
-  expect_failure(fit_island(&map, 1, (fringes_Circle){50, 50, 10}, false), fringes_Problem_cannot_fit);
-  expect_failure(fit_island(&map, 1, (fringes_Circle){3, 0, 1e9}, false), fringes_Problem_cannot_fit);
+  const fringes_IntSlice no_labels = {NULL, 0};
+  expect_fit_fails(fringes_remove_shapes(&map, no_labels, &circle, &none), fringes_Problem_cannot_fit);
+  expect_fit_fails(fit_island(&map, 1, (fringes_Circle){50, 50, 10}, false), fringes_Problem_cannot_fit);
+  expect_fit_fails(fit_island(&map, 1, (fringes_Circle){3, 0, 1e9}, false), fringes_Problem_cannot_fit);
   fringes_drop_HeightMap(&map);
 
   map = measure_exactly(3, 1, two_hills);
-  expect_failure(fit_island(&map, 1, (fringes_Circle){1, 0, 1}, false), fringes_Problem_cannot_fit);
+  expect_fit_fails(fit_island(&map, 1, (fringes_Circle){1, 0, 1}, false), fringes_Problem_cannot_fit);
   fringes_drop_HeightMap(&map);
 }
 
@@ -362,7 +365,7 @@ static Spot level(int x, int y) {
 static void test_a_shape_that_was_not_chosen_has_no_amount(void) {
   fringes_HeightMap map = measure_exactly(2, 2, level);
   const fringes_Circle circle = {0.5, 0.5, 1};
-  expect_failure(fit_island(&map, 1, circle, true), fringes_Problem_cannot_fit);
+  expect_fit_fails(fit_island(&map, 1, circle, true), fringes_Problem_cannot_fit);
   fringes_FitOrProblem result = fit_island(&map, 1, circle, false);
   EXPECT(result.kind == fringes_FitOrProblem_ok && !result.ok.amounts.focus_nm.is_some);
   fringes_drop_Fit(&result.ok);
@@ -383,7 +386,7 @@ static void test_listing_a_map_with_a_bad_label_can_be_survived(void) {
 
 static Spot oval_bowl(int x, int y) { return exact_spot(10 * x + 23 * (x - 2) * (x - 2) + 17 * (y - 2) * (y - 2)); }
 
-static void test_neither_call_changes_or_keeps_the_given_map(void) {
+static void test_listing_and_fitting_neither_change_nor_keep_the_given_map(void) {
   fringes_HeightMap map = measure_exactly(5, 5, oval_bowl);
   fringes_Pixel before[25];
   memcpy(before, map.pixels.data, sizeof before);
@@ -420,7 +423,8 @@ static fringes_FitOrProblem fit_all(const fringes_HeightMap *map, fringes_Shapes
   for (int64_t i = 0; i < map->island_count; i++) labels[i] = i + 1;
   const fringes_Circle circle = {2000, 1500, 2500};
   clock_t start = clock();
-  fringes_FitOrProblem result = fringes_remove_shapes(map, (fringes_IntSlice){labels, map->island_count}, &circle, &shapes);
+  fringes_FitOrProblem result =
+      fringes_remove_shapes(map, (fringes_IntSlice){labels, map->island_count}, &circle, &shapes);
   EXPECT(clock() - start < limit);
   free(labels);
   return result;
@@ -458,7 +462,7 @@ static void test_figures_are_quick_however_many_islands(void) {
 
   map = measure_exactly(WIDTH, HEIGHT, checkered_flat);
   expect_islands(&map, 6000000, 1, limit);
-  expect_failure(fit_all(&map, (fringes_Shapes){0}, limit), fringes_Problem_cannot_fit);
+  expect_fit_fails(fit_all(&map, (fringes_Shapes){0}, limit), fringes_Problem_cannot_fit);
   fringes_drop_HeightMap(&map);
 }
 
@@ -487,7 +491,7 @@ static void test_a_profile_neither_changes_nor_keeps_the_given_map(void) {
   fringes_drop_Profile(&result.ok);
 }
 
-static void expect_bad_pixel(const fringes_HeightMap *map, const int64_t numbers[6]) {
+static void expect_profile_fails(const fringes_HeightMap *map, const int64_t numbers[6]) {
   fringes_ProfileOrProblem result = take_profile(map, numbers);
   EXPECT(result.kind == fringes_ProfileOrProblem_failed && result.failed == fringes_Problem_bad_pixel);
 }
@@ -496,19 +500,19 @@ static void test_bad_pixels_are_refused(void) {
   fringes_HeightMap map = measure_exactly(5, 5, holed_bowl);
   const int64_t bad[][6] = {{-1, 2, 4, 2, 1, 2}, {0, 5, 4, 2, 1, 2}, {0, 2, 5, 2, 1, 2},
                             {0, 2, 4, -1, 1, 2}, {0, 2, 4, 2, 5, 0}, {0, 2, 4, 2, 2, 2}};
-  for (int i = 0; i < 6; i++) expect_bad_pixel(&map, bad[i]);
+  for (int i = 0; i < 6; i++) expect_profile_fails(&map, bad[i]);
 
   for (int i = 0; i < 6; i++) {
     int64_t numbers[] = {0, 2, 4, 2, 1, 2};
     numbers[i] = INT64_MIN;
-    expect_bad_pixel(&map, numbers);
+    expect_profile_fails(&map, numbers);
     numbers[i] = INT64_MAX;
-    expect_bad_pixel(&map, numbers);
+    expect_profile_fails(&map, numbers);
   }
   fringes_drop_HeightMap(&map);
 }
 
-static void test_a_full_size_diagonal_is_quicker_than_a_listing(void) {
+static void test_a_full_size_profile_is_quicker_than_a_listing(void) {
   fringes_HeightMap map = measure_exactly(WIDTH, HEIGHT, whole_flat);
   clock_t start = clock();
   fringes_Listing listing = fringes_list_islands(&map);
@@ -531,10 +535,11 @@ int main(void) {
   test_differences();
   test_csv();
   test_each_setting_reaches_the_library();
+  test_each_problem_has_an_explanation();
   test_mistakes_are_refused();
   test_a_cycle_is_at_most_a_meter();
   test_a_full_size_mirror_has_its_true_shape();
-  test_a_profile_across_a_full_size_mirror_is_quick();
+  test_differences_along_a_full_size_row_are_quick();
   test_a_full_size_rough_surface_has_no_jumps();
   test_a_full_size_stair_shows_both_slopes();
   test_six_million_islands_are_numbered_in_order();
@@ -543,10 +548,10 @@ int main(void) {
   test_bad_fits_are_refused();
   test_a_shape_that_was_not_chosen_has_no_amount();
   test_listing_a_map_with_a_bad_label_can_be_survived();
-  test_neither_call_changes_or_keeps_the_given_map();
+  test_listing_and_fitting_neither_change_nor_keep_the_given_map();
   test_figures_are_quick_however_many_islands();
   test_a_profile_neither_changes_nor_keeps_the_given_map();
   test_bad_pixels_are_refused();
-  test_a_full_size_diagonal_is_quicker_than_a_listing();
+  test_a_full_size_profile_is_quicker_than_a_listing();
   puts("The C tests passed.");
 }
