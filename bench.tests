@@ -6,14 +6,40 @@ import ./fringes
 import ./height_map { HeightMap }
 import ./settings { Settings }
 
-pub data Bench { width: Size, height: Size, frames: [List<u16>; 4], mask: List<u8> }
+// How bright the fringes are, in counts, and the shifts that were really made.
+pub data Camera {
+  background: F64 = 32_000.0,
+  amplitude: F64 = 30_000.0,
+  shifts_degrees: [F64; 4] = [0.0, 90.0, 180.0, 270.0],
+}
+
+pub const twelve_bit_camera = Camera { background: 1800.0, amplitude: 1000.0 }
+
+// Returns the four brightnesses of a pixel whose height is this many cycles.
+pub fn Camera.samples(self, cycles: F64) -> [u16; 4] {
+  var samples = [u16(0); 4]
+  for k, shift in @shifts_degrees {
+    brightness = @background + @amplitude * (tau * (cycles + shift / 360.0)).cos()
+    samples[k] = u16(brightness.round().to_int() else panic("it's finite"))
+  }
+
+  samples
+}
+
+pub data Bench { width: Size, height: Size, camera: Camera, frames: [List<u16>; 4], mask: List<u8> }
 
 // Photographs a mirror whose height at each x and y is given in cycles.
-pub fn Bench.new(width: Size, height: Size, surface: fn(F64, F64) -> F64) -> Bench {
+pub fn Bench.new(
+  width: Size,
+  height: Size,
+  surface: fn(F64, F64) -> F64,
+  camera: Camera = Camera {},
+) -> Bench {
   dark = List.filled(width * height, u16(0))
   var bench = Bench {
     width,
     height,
+    camera,
     frames: [dark, dark, dark, dark],
     mask: List.filled(width * height, u8(1)),
   }
@@ -25,11 +51,10 @@ pub fn Bench.new(width: Size, height: Size, surface: fn(F64, F64) -> F64) -> Ben
   bench
 }
 
-pub fn Bench.expose(edit self, x: Int, y: Int, cycles: F64, amplitude: F64 = 30_000.0) {
-  for k in 0..4 {
-    brightness = 32_000.0 + amplitude * (tau * (cycles + F64(k) / 4.0)).cos()
-    @frames[k][y * @width + x] = u16(brightness.round().to_int() else panic("it's finite"))
-  }
+// Photographs one pixel again. Its fringes have the camera's amplitude, unless another is given.
+pub fn Bench.expose(edit self, x: Int, y: Int, cycles: F64, amplitude: F64? = none) {
+  camera = Camera { ..@camera, amplitude: amplitude else @camera.amplitude }
+  for k, count in camera.samples(cycles) { @frames[k][y * @width + x] = count }
 }
 
 // A picture of one row, from each pixel's four brightnesses.
@@ -37,26 +62,6 @@ pub fn Bench.of_samples(row: [[u16; 4]]) -> Bench {
   var bench = Bench(row.size, 1, (_, _) => 0.0)
   for pixel, samples in row {
     for k in 0..4 { bench.frames[k][pixel] = samples[k] }
-  }
-
-  bench
-}
-
-// Photographs a mirror whose heights are in nanometers, with the default laser, a background of
-// 1,800 and an amplitude of 1,000. The shifts are those that were really made.
-pub fn Bench.of_12_bits(
-  width: Size,
-  height: Size,
-  surface: fn(F64, F64) -> F64,
-  shifts_degrees: [F64; 4] = [0.0, 90.0, 180.0, 270.0],
-) -> Bench {
-  var bench = Bench(width, height, (_, _) => 0.0)
-  for at in 0..width * height {
-    angle = tau * surface(F64(at % width), F64(at / width)) / 316.4
-    for k, shift in shifts_degrees {
-      brightness = 1800.0 + 1000.0 * (angle + shift.to_radians()).cos()
-      bench.frames[k][at] = u16(brightness.round().to_int() else panic("it's finite"))
-    }
   }
 
   bench
@@ -101,12 +106,15 @@ pub fn Bench.measure(self, settings: Settings = Settings {}) -> HeightMap {
 // With a cycle of this height, whole nanometers are read exactly.
 const exact_cycle_nm = 1024.0
 
-// Photographs a mirror whose height at each x and y is given in nanometers.
-pub fn Bench.of_nm(width: Size, height: Size, surface: fn(F64, F64) -> F64) -> Bench {
+// Photographs a mirror whose heights are in nanometers, with `exact_cycle_nm` to a cycle. It has to
+// be measured by `measure_exact_nm`.
+pub fn Bench.of_exact_nm(width: Size, height: Size, surface: fn(F64, F64) -> F64) -> Bench {
   Bench(width, height, (x, y) => surface(x, y) / exact_cycle_nm)
 }
 
-pub fn Bench.measure_nm(self) -> HeightMap { @measure(Settings { nm_per_cycle: exact_cycle_nm }) }
+pub fn Bench.measure_exact_nm(self) -> HeightMap {
+  @measure(Settings { nm_per_cycle: exact_cycle_nm })
+}
 
 // Measures a mirror from its heights in nanometers, with a slash between its rows. `#` is masked,
 // and `.` has no fringes.
@@ -122,7 +130,7 @@ pub fn mirror(heights: Str) -> HeightMap {
     }
   }
 
-  bench.measure_nm()
+  bench.measure_exact_nm()
 }
 
 // Draws each measured pixel as its island's number, and each other one as its mark.

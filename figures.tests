@@ -25,8 +25,9 @@ test "a map with no island has no figures" {
 test "one height in 200 is trimmed from each end, rounded down" {
   (width, rms, trimmed) = each((400, 7.053, 0.0), (399, 7.062, 100.0))
   sign = each(1.0, -1.0)
-  bench = Bench.of_nm(width, 1, (x, _) => if 0.0 < x < F64(width - 1) { 0.0 } else { sign * 100.0 })
-  listing = list_islands(bench.measure_nm())
+  bench =
+    Bench.of_exact_nm(width, 1, (x, _) => if 0.0 < x < F64(width - 1) { 0.0 } else { sign * 100.0 })
+  listing = list_islands(bench.measure_exact_nm())
   expect listing.islands[0].figures.are_near(rms, 100.0, trimmed)
   expect listing.figures is some(whole) and whole.are_near(rms, 100.0, trimmed)
 }
@@ -47,9 +48,9 @@ test "an island that the caller has masked by hand is listed with no pixels" {
 test "a listing matches a slow one that sorts each island" (seed: u32) {
   var rng = random.new(seed)
   (width, height, covered) = (rng.between(1, 40), rng.between(1, 40), 0.5 * rng.float())
-  var bench = Bench.of_nm(width, height, (_, _) => F64(rng.below(200)))
+  var bench = Bench.of_exact_nm(width, height, (_, _) => F64(rng.below(200)))
   bench.cover((_, _) => rng.chance(covered))
-  map = bench.measure_nm()
+  map = bench.measure_exact_nm()
 
   listing = list_islands(map)
   expect listing.islands.size == map.island_count

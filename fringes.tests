@@ -1,6 +1,6 @@
 import math { tau }
 import random
-import ./bench { Bench, sketch }
+import ./bench { Bench, Camera, sketch, twelve_bit_camera }
 
 test "masked and washed-out pixels are marked, and the rest are read" {
   var bench = Bench(4, 1, (_, _) => 0.25)
@@ -163,12 +163,10 @@ test "an overexposed pixel joins no islands" {
 test "an 8-bit camera with too much light leaves no wrong height" {
   // A background of 170 and an amplitude of 150 pass 255 in some frame, at any phase.
   (amplitude, mark) = each((150.0, Mark.overexposed), (80.0, Mark.measured))
-  var row = List.filled(100, [u16(0); 4])
-  for x, edit samples in row {
-    for k in 0..4 {
-      light = 170.0 + amplitude * (tau * (0.01 * F64(x) + F64(k) / 4.0)).cos()
-      samples[k] = u16(light.round().to_int_clamped(0, 255))
-    }
+  camera = Camera { background: 170.0, amplitude }
+  var row = List.filled_by(100, x => camera.samples(0.01 * F64(x)))
+  for edit samples in row {
+    for edit count in samples { count = min(count, 255) }
   }
 
   expect marks_of(row, eight_bits).all(found => found == mark)
@@ -466,7 +464,7 @@ test "a glint is measured until it has moved the phase by a twelfth of a cycle" 
     (1000, 0.15, Mark.frames_disagree),
   )
 
-  var bench = Bench.of_12_bits(21, 21, (_, _) => 0.0)
+  var bench = Bench(21, 21, (_, _) => 0.0, twelve_bit_camera)
   at = 10 * 21 + 10
   bench.frames[1][at] += u16(glint)
   pixels = bench.measure(Settings { max_misfit }).pixels
@@ -478,7 +476,7 @@ test "a glint is measured until it has moved the phase by a twelfth of a cycle" 
 
 // Photographs a flat that has a fringe in every 50 columns.
 fn flat_with_shifts(shifts_degrees: [F64; 4]) -> Bench {
-  Bench.of_12_bits(300, 3, (x, _) => 316.4 * x / 50.0, shifts_degrees)
+  Bench(300, 3, (x, _) => x / 50.0, Camera { ..twelve_bit_camera, shifts_degrees })
 }
 
 test "a late frame earns no mark, and leaves a ripple that follows the fringes" {

@@ -1,5 +1,5 @@
 import random
-import ./bench { Bench, mirror }
+import ./bench { Bench, mirror, twelve_bit_camera }
 import ./fringes { explain, remove_shapes, take_profile }
 import ./shapes { Circle, Shapes }
 
@@ -30,13 +30,13 @@ fn Profile.has_heights(self, expected: [F64?], peak_to_valley_nm: F64?) -> Bool 
 }
 
 fn oval_bowl() -> Bench {
-  Bench.of_nm(5, 5, (x, y) => 10.0 * x + 23.0 * (x - 2.0).powi(2) + 17.0 * (y - 2.0).powi(2))
+  Bench.of_exact_nm(5, 5, (x, y) => 10.0 * x + 23.0 * (x - 2.0).powi(2) + 17.0 * (y - 2.0).powi(2))
 }
 
 fn bowl_with_a_hole(mark: Mark) -> HeightMap {
   var bench = oval_bowl()
   if mark is :masked { bench.mask[12] = 0 } else { bench.expose(2, 2, 0.0, amplitude: 0.0) }
-  bench.measure_nm()
+  bench.measure_exact_nm()
 }
 
 test "heights are from the zero, and the map's tilt stays removed" {
@@ -51,7 +51,7 @@ test "heights are from the zero, and the map's tilt stays removed" {
 }
 
 test "a slanted line has each pixel's own distance and height" {
-  (map, zero) = (oval_bowl().measure_nm(), at(2, 2))
+  (map, zero) = (oval_bowl().measure_exact_nm(), at(2, 2))
   forward = take_profile(map, at(0, 0), at(4, 2), zero)
   expect forward.places() == [at(0, 0), at(1, 1), at(2, 1), at(3, 2), at(4, 2)]
   expect forward.has_distances([0.0, 1.414, 2.236, 3.606, 4.472])
@@ -83,7 +83,7 @@ test "one point has a peak-to-valley of 0, or none if it has no height" {
 
 test "a fit's map has no heights where it's left out, and no zero there" {
   circle = Circle { center_x: 2.0, center_y: 2.0, radius: 2.0 }
-  map = remove_shapes(oval_bowl().measure_nm(), [1], circle, Shapes { focus: true }).map
+  map = remove_shapes(oval_bowl().measure_exact_nm(), [1], circle, Shapes { focus: true }).map
   across = take_profile(map, at(0, 1), at(4, 1), zero: at(2, 2))
   expect across.has_heights([none, 0.0, -3.0, 0.0, none], 3.0)
   expect across.marks() == [:left_out, :measured, :measured, :measured, :left_out]
@@ -111,11 +111,13 @@ test "a line has heights beyond a gap that its island goes around, until a fit c
     .has_heights([0.0, 0.0, none, none, none], 0.0)
 }
 
+// With the default settings, a cycle is 316.4 nm.
 fn flat_with_a_low_edge(fall_nm: F64) -> HeightMap {
-  Bench.of_12_bits(100, 20, (x, _) => if x == 99.0 { -fall_nm } else { 0.0 }).measure()
+  Bench(100, 20, (x, _) => if x == 99.0 { -fall_nm / 316.4 } else { 0.0 }, twelve_bit_camera)
+    .measure()
 }
 
-// A cycle is 316.4 nm, and the frames can't show a whole one.
+// The frames can't show a whole cycle.
 test "a fall of over half a cycle in one pixel can read as a rise, or as a smaller fall" {
   (fall_nm, seen_nm) = each((100.0, -100.0), (220.0, 96.0), (360.0, -44.0))
   map = flat_with_a_low_edge(fall_nm)
@@ -146,9 +148,9 @@ test "a start, an end or a zero outside the map is refused" {
 test "a profile of a broken mirror has the map's own heights, from either end" (seed: u32) {
   var rng = random.new(seed)
   (width, height, covered) = (rng.between(1, 20), rng.between(1, 20), 0.5 * rng.float())
-  var bench = Bench.of_nm(width, height, (_, _) => F64(rng.below(200)))
+  var bench = Bench.of_exact_nm(width, height, (_, _) => F64(rng.below(200)))
   bench.cover((_, _) => rng.chance(covered))
-  map = bench.measure_nm()
+  map = bench.measure_exact_nm()
   places = List.filled_by(3, _ => at(rng.below(width), rng.below(height)))
   (start, end, zero) = (places[0], places[1], places[2])
 

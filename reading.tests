@@ -1,5 +1,6 @@
 import math { tau }
 import random
+import ./bench { Camera }
 
 fn read_with(samples: [u16; 4], settings: Settings = Settings {}) -> Reading {
   fitter = Fitter.new(settings.shifts_degrees) else panic("the shifts are usable")
@@ -24,12 +25,7 @@ test "any phase is read back, whatever the shifts are" (truth: u16) {
     [0.0, 45.0, 90.0, 135.0],
   )
 
-  var samples = [u16(0); 4]
-  for k, shift in shifts_degrees {
-    angle = F64(truth) / 65_536.0 * tau + shift.to_radians()
-    samples[k] = u16((32_000.0 + 30_000.0 * angle.cos()).round().to_int_clamped(0, 65_535))
-  }
-
+  samples = Camera { amplitude: 30_000.0, shifts_degrees }.samples(F64(truth) / 65_536.0)
   reading = read_with(samples, Settings { shifts_degrees })
   expect reading.mark == :measured
   expect phase.step(truth, reading.phase).abs() <= 1

@@ -30,10 +30,13 @@ fn HeightMap.is_flat(self) -> Bool {
 }
 
 fn oval_bowl() -> HeightMap {
-  var bench =
-    Bench.of_nm(5, 5, (x, y) => 10.0 * x + 23.0 * (x - 2.0).powi(2) + 17.0 * (y - 2.0).powi(2))
+  var bench = Bench.of_exact_nm(
+    5,
+    5,
+    (x, y) => 10.0 * x + 23.0 * (x - 2.0).powi(2) + 17.0 * (y - 2.0).powi(2),
+  )
   bench.expose(4, 4, 0.0, amplitude: 0.0)
-  bench.measure_nm()
+  bench.measure_exact_nm()
 }
 
 test "removing focus from an oval bowl leaves its astigmatism" {
@@ -91,7 +94,7 @@ test "a circle can cut an island, and then no height is given across the cut" {
 }
 
 test "a pixel that's left out stays so in a later fit with a wider circle" {
-  flat = Bench.of_nm(5, 5, (_, _) => 0.0).measure_nm()
+  flat = Bench.of_exact_nm(5, 5, (_, _) => 0.0).measure_exact_nm()
   first = remove_shapes(flat, [1], circle_at(2.0, 2.0, 1.0), Shapes {}).map
   expect sketch(first) == "----- / --1-- / -111- / --1-- / -----"
   second = remove_shapes(first, [1], circle_at(2.0, 2.0, 10.0), Shapes {}).map
@@ -155,7 +158,7 @@ const every_shape = Shapes { focus: true, astigmatism: true, coma: true, spheric
 test "each shape comes back from four islands, however high one of them is" {
   (circle, lift) = (circle_at(50.0, 49.0, 48.0), each(0.0, 300.0))
   amounts: [F64?; 6] = [200.0, 30.0, -20.0, 15.0, -10.0, 25.0]
-  var bench = Bench.of_nm(100, 100, (x, y) => {
+  var bench = Bench.of_exact_nm(100, 100, (x, y) => {
     3.0 * x
       - 2.0 * y
       + plain_shapes(amounts, circle, x, y)
@@ -163,7 +166,7 @@ test "each shape comes back from four islands, however high one of them is" {
   })
 
   bench.cover((x, y) => x == 40 or y == 60 or (x - 50).pow(2) + (y - 49).pow(2) > 48 * 48)
-  given = bench.measure_nm()
+  given = bench.measure_exact_nm()
   expect given.island_count == 4 and given.has_tilt(5.244, -3.75)
 
   fit = remove_shapes(given, [1, 2, 3, 4], circle, every_shape)
@@ -177,7 +180,7 @@ test "each shape comes back from four islands, however high one of them is" {
 
 test "a pixel on the circle is used, even if the circle's fractions are rounded" {
   // In tenths of a pixel, so that the truth can be worked out in whole numbers.
-  given = Bench.of_nm(20, 20, (_, _) => 0.0).measure_nm()
+  given = Bench.of_exact_nm(20, 20, (_, _) => 0.0).measure_exact_nm()
   (cx, cy, radius) = (each(90..100), each(100, 102, 108), each(37, 40, 49, 50, 61, 65))
   circle = circle_at(F64(cx) / 10.0, F64(cy) / 10.0, F64(radius) / 10.0)
   (on, under) = (
@@ -198,11 +201,12 @@ data Trial { bench: Bench, labels: List<Int>, circle: Circle, shapes: Shapes }
 fn Trial.new(seed: u32) -> Trial {
   var rng = random.new(seed)
   (width, height, covered) = (rng.between(2, 14), rng.between(2, 14), 0.5 * rng.float())
-  var bench = Bench.of_nm(width, height, (x, y) => 40.0 * x - 70.0 * y + F64(rng.below(100)))
+  var bench = Bench.of_exact_nm(width, height, (x, y) => 40.0 * x - 70.0 * y + F64(rng.below(100)))
   bench.cover((_, _) => rng.chance(covered))
   bench.expose(rng.below(width), rng.below(height), 0.0, amplitude: 0.0)
 
-  labels = List.filled_by(bench.measure_nm().island_count, i => i + 1).filter(_ => rng.chance(0.8))
+  labels =
+    List.filled_by(bench.measure_exact_nm().island_count, i => i + 1).filter(_ => rng.chance(0.8))
   radius = (2.0).pow(1.0 + 8.0 * rng.float().powi(3))
   circle = circle_at(F64(width) * rng.float(), F64(height) * rng.float(), radius)
   shapes = Shapes {
@@ -227,7 +231,7 @@ fn Trial.measure_used(self, given: HeightMap) -> HeightMap {
       or (F64(x) - @circle.center_x).hypot(F64(y) - @circle.center_y) > @circle.radius
   })
 
-  bench.measure_nm()
+  bench.measure_exact_nm()
 }
 
 // Each fitted term's values at the used pixels, from their islands' means.
@@ -270,7 +274,7 @@ fn least_rms(take columns: List<List<F64>>) -> F64 {
 // Checks a fit against the ticket's words, and returns whether it was answered.
 fn check_fit(seed: u32) -> Bool {
   trial = Trial(seed)
-  given = trial.bench.measure_nm()
+  given = trial.bench.measure_exact_nm()
   used = trial.measure_used(given)
   columns = trial.columns(used)
   fit = trial.fit(given) else {
@@ -328,7 +332,7 @@ test "so it is with 200 fixed ones, of which many are answered and many refused"
 
 test "no amount or height depends on an unused pixel, or on how high an island is" (seed: u32) {
   trial = Trial(seed)
-  given = trial.bench.measure_nm()
+  given = trial.bench.measure_exact_nm()
   fit = trial.fit(given) else return
 
   // This map has another tilt, since it never had the unused pixels.
