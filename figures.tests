@@ -1,5 +1,6 @@
 import random
 import ./bench { Bench, mirror }
+import ./mirrors { broken_mirror }
 
 fn Figures.are_near(self, rms: F64, peak_to_valley: F64, trimmed: F64) -> Bool {
   @rms_nm.is_near(rms, 0.001)
@@ -47,10 +48,8 @@ test "an island that the caller has masked by hand is listed with no pixels" {
 
 test "a listing matches a slow one that sorts each island" (seed: u32) {
   var rng = random.new(seed)
-  (width, height, covered) = (rng.between(1, 40), rng.between(1, 40), 0.5 * rng.float())
-  var bench = Bench.of_exact_nm(width, height, (_, _) => F64(rng.below(200)))
-  bench.cover((_, _) => rng.chance(covered))
-  map = bench.measure_exact_nm()
+  map = broken_mirror(edit rng, max_side: 40)
+  (width, height) = (map.width, map.height)
 
   listing = list_islands(map)
   expect listing.islands.size == map.island_count

@@ -1,6 +1,7 @@
 import random
 import ./bench { Bench, mirror, twelve_bit_camera }
 import ./fringes { explain, remove_shapes, take_profile }
+import ./mirrors { broken_mirror, oval_bowl }
 import ./shapes { Circle, Shapes }
 
 fn at(column: Int, row: Int) -> Place { Place { column, row } }
@@ -27,10 +28,6 @@ fn Profile.has_distances(self, expected: [F64?]) -> Bool {
 
 fn Profile.has_heights(self, expected: [F64?], peak_to_valley_nm: F64?) -> Bool {
   are_near(@heights(), expected) and is_near(@peak_to_valley_nm, peak_to_valley_nm)
-}
-
-fn oval_bowl() -> Bench {
-  Bench.of_exact_nm(5, 5, (x, y) => 10.0 * x + 23.0 * (x - 2.0).powi(2) + 17.0 * (y - 2.0).powi(2))
 }
 
 fn bowl_with_a_hole(mark: Mark) -> HeightMap {
@@ -147,10 +144,8 @@ test "a start, an end or a zero outside the map is refused" {
 
 test "a profile of a broken mirror has the map's own heights, from either end" (seed: u32) {
   var rng = random.new(seed)
-  (width, height, covered) = (rng.between(1, 20), rng.between(1, 20), 0.5 * rng.float())
-  var bench = Bench.of_exact_nm(width, height, (_, _) => F64(rng.below(200)))
-  bench.cover((_, _) => rng.chance(covered))
-  map = bench.measure_exact_nm()
+  map = broken_mirror(edit rng, max_side: 20)
+  (width, height) = (map.width, map.height)
   places = List.filled_by(3, _ => at(rng.below(width), rng.below(height)))
   (start, end, zero) = (places[0], places[1], places[2])
 

@@ -2,13 +2,14 @@ import random
 import ./bench { Bench, mirror, sketch }
 import ./figures { list_islands }
 import ./fringes { remove_shapes }
+import ./mirrors { oval_bowl }
 import ./picture
 
 fn circle_at(center_x: F64, center_y: F64, radius: F64) -> Circle {
   Circle { center_x, center_y, radius }
 }
 
-// Whether just the expected amounts are given, in the order of the ticket's table.
+// Whether just the expected amounts are given, in the order of README.md's table of shapes.
 fn Fit.has_amounts(self, expected: [F64?; 6], tolerance: F64 = 0.001) -> Bool {
   @listed_amounts().map(amount => amount is none) == expected.map(amount => amount is none)
     and List
@@ -29,18 +30,14 @@ fn HeightMap.is_flat(self) -> Bool {
   @pixels.all(pixel => pixel.mark is not :measured or pixel.height_nm.is_near(0.0, 0.001))
 }
 
-fn oval_bowl() -> HeightMap {
-  var bench = Bench.of_exact_nm(
-    5,
-    5,
-    (x, y) => 10.0 * x + 23.0 * (x - 2.0).powi(2) + 17.0 * (y - 2.0).powi(2),
-  )
+fn bowl_with_a_blank_corner() -> HeightMap {
+  var bench = oval_bowl()
   bench.expose(4, 4, 0.0, amplitude: 0.0)
   bench.measure_exact_nm()
 }
 
 test "removing focus from an oval bowl leaves its astigmatism" {
-  given = oval_bowl()
+  given = bowl_with_a_blank_corner()
   fit = remove_shapes(given, [1], circle_at(2.0, 2.0, 2.0), Shapes { focus: true })
   expect fit.has_amounts([40.0, none, none, none, none, none]) and fit.map.has_tilt(10.0, 0.0)
   expect sketch(fit.map) == "--1-- / -111- / 11111 / -111- / --1-."
@@ -59,8 +56,8 @@ test "removing focus from an oval bowl leaves its astigmatism" {
 
 test "focus and astigmatism leave nothing of it, together or in turn" {
   (circle, both) = (circle_at(2.0, 2.0, 2.0), Shapes { focus: true, astigmatism: true })
-  focused = remove_shapes(oval_bowl(), [1], circle, Shapes { focus: true }).map
-  (given, focus) = each((oval_bowl(), 40.0), (focused, 0.0))
+  focused = remove_shapes(bowl_with_a_blank_corner(), [1], circle, Shapes { focus: true }).map
+  (given, focus) = each((bowl_with_a_blank_corner(), 40.0), (focused, 0.0))
   fit = remove_shapes(given, [1], circle, both)
   expect fit.has_amounts([focus, 12.0, 0.0, none, none, none])
   expect fit.map.has_tilt(10.0, 0.0) and fit.map.is_flat()
@@ -132,7 +129,7 @@ test "one row shows no tilt down, and four corners show no focus" {
   expect remove_shapes(square, [1], circle, Shapes {}) succeeds
 }
 
-// The tilt's two terms and the shapes' six, written again from the ticket's table.
+// The tilt's two terms and the shapes' six, written again from README.md's table of shapes.
 fn plain_terms(circle: Circle, x: F64, y: F64) -> [F64; 8] {
   (u, v) = ((x - circle.center_x) / circle.radius, (y - circle.center_y) / circle.radius)
   q = u.powi(2) + v.powi(2)
@@ -271,7 +268,7 @@ fn least_rms(take columns: List<List<F64>>) -> F64 {
   columns.map(column => (dot(column, column) / F64(size)).sqrt()).min() else panic("tilt has two")
 }
 
-// Checks a fit against the ticket's words, and returns whether it was answered.
+// Checks a fit against the rules in README.md and NOTES.md, and returns whether it was answered.
 fn check_fit(seed: u32) -> Bool {
   trial = Trial(seed)
   given = trial.bench.measure_exact_nm()
