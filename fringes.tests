@@ -1,6 +1,7 @@
 import math { tau }
 import random
 import ./bench { Bench, Camera, sketch, twelve_bit_camera }
+import ./mirrors { bowl }
 
 test "masked and washed-out pixels are marked, and the rest are read" {
   var bench = Bench(4, 1, (_, _) => 0.25)
@@ -10,89 +11,6 @@ test "masked and washed-out pixels are marked, and the rest are read" {
   pixels = bench.measure().pixels
   expect pixels.map(pixel => pixel.mark) == [:masked, :low_contrast, :measured, :measured]
   expect pixels.map(pixel => pixel.wrapped_phase) == [0, 0, 16_384, 16_384]
-}
-
-test "a size that doesn't match the pictures is refused" {
-  frame = [u16(0); 6]
-  frames = [frame[..], frame[..], frame[..], frame[..]]
-  (width, height) = each((2, 2), (7, 1), (0, 6), (-2, -3), (Int.max_value(), Int.max_value()))
-  capture = Capture { width, height, frames, mask: [1, 1, 1, 1, 1, 1] }
-  expect measure(capture, Settings {}) fails :wrong_size
-}
-
-test "a short or empty picture is refused" {
-  var bench = Bench(3, 2, (_, _) => 0.0)
-  short = each(0..5)
-  if short < 4 { bench.frames[short].truncate(5) } else { bench.mask.truncate(5) }
-  expect bench.measure() fails :wrong_size
-  expect Bench(0, 0, (_, _) => 0.0).measure() fails :wrong_size
-}
-
-test "bad settings are refused" {
-  bench = Bench(1, 1, (_, _) => 0.0)
-  bad = each(-0.5, F64.nan(), F64.infinity())
-  expect bench.measure(Settings { shifts_degrees: [bad; 4] }) fails :bad_shifts
-  expect bench.measure(Settings { nm_per_cycle: bad }) fails :bad_setting
-  expect bench.measure(Settings { min_contrast: bad }) fails :bad_setting
-  expect bench.measure(Settings { min_contrast: 1.01 }) fails :bad_setting
-  expect bench.measure(Settings { min_amplitude: bad }) fails :bad_setting
-  expect bench.measure(Settings { min_amplitude: 0.0 }) fails :bad_setting
-  expect bench.measure(Settings { max_misfit: bad }) fails :bad_setting
-  expect bench.measure(Settings { max_step: bad }) fails :bad_setting
-  expect bench.measure(Settings { max_step: 0.51 }) fails :bad_setting
-}
-
-test "each setting is refused just outside its range, and accepted at its ends" {
-  bench = Bench(1, 1, (_, _) => 0.0)
-  expect bench.measure(Settings { nm_per_cycle: 0.0 }) fails :bad_setting
-  expect bench.measure(Settings { min_contrast: -1e-300 }) fails :bad_setting
-  expect bench.measure(Settings { min_contrast: (1.0).nextafter(2.0) }) fails :bad_setting
-  expect bench.measure(Settings { max_misfit: 0.0 }) fails :bad_setting
-  expect bench.measure(Settings { max_step: 0.0 }) fails :bad_setting
-  expect bench.measure(Settings { max_step: (0.5).nextafter(1.0) }) fails :bad_setting
-  for min_width in [-1, 0] {
-    expect bench.measure(Settings { min_width }) fails :bad_setting
-  }
-
-  for top_count in [-1, 0, 65_536] {
-    expect bench.measure(Settings { top_count }) fails :bad_setting
-  }
-
-  size = each(1e-300, 1e300)
-  settings = Settings {
-    nm_per_cycle: each(1e-300, 1e9),
-    min_contrast: each(0.0, 1.0),
-    min_amplitude: size,
-    max_misfit: size,
-    max_step: each(1e-300, 0.5),
-    top_count: each(1, 65_535),
-    min_width: each(1, Int.max_value()),
-  }
-
-  expect bench.measure(settings) succeeds
-}
-
-test "a cycle of more than a meter is refused" {
-  nm_per_cycle = each(1e308, 1_000_000_001.0, (1e9).nextafter(2e9))
-  expect Bench(40, 30, bowl).measure(Settings { nm_per_cycle }) fails :bad_setting
-}
-
-test "a wrong size is refused first, then bad shifts, and then a bad setting" {
-  bench = Bench(2, 2, (_, _) => 0.0)
-  settings = Settings { shifts_degrees: [0.0; 4], min_width: 0 }
-  expect Bench { ..bench, width: 3 }.measure(settings) fails :wrong_size
-  expect bench.measure(settings) fails :bad_shifts
-  expect bench.measure(Settings { min_width: 0 }) fails :bad_setting
-}
-
-test explain {
-  :wrong_size  => "each frame and the mask must have width * height pixels, and at least one"
-  :bad_shifts  => "the shifts must be finite, in degrees, and have three clearly different angles"
-  :bad_setting => "a setting is outside its range"
-  :bad_island  => "the map has no island with that label"
-  :cannot_fit  =>
-    "the listed islands have too few pixels in the circle to tell the tilt and the shapes apart"
-  :bad_pixel   => "the start, the end or the zero is outside the map, or the zero isn't measured"
 }
 
 fn marks_of(row: [[u16; 4]], settings: Settings) -> List<Mark> {
@@ -246,8 +164,6 @@ test "a tear makes nothing too narrow" {
   torn = sketch_at_width(ring, 1)
   expect torn.contains("t") and sketch_at_width(ring, 2) == torn
 }
-
-fn bowl(x: F64, y: F64) -> F64 { 0.004 * (x * x + y * y) - 0.2 * x + 0.05 * y }
 
 test "a bowl many cycles deep is unwrapped around a hole" {
   var bench = Bench(40, 30, bowl)

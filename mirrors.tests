@@ -4,6 +4,9 @@ import random
 import ./bench { Bench }
 import ./height_map { HeightMap }
 
+// A tilted bowl's height in cycles, which is many cycles deep across 40 by 30 pixels.
+pub fn bowl(x: F64, y: F64) -> F64 { 0.004 * (x * x + y * y) - 0.2 * x + 0.05 * y }
+
 // A tilted bowl of 5 by 5 pixels, which curves more across than down.
 pub fn oval_bowl() -> Bench {
   Bench.of_exact_nm(5, 5, (x, y) => 10.0 * x + 23.0 * (x - 2.0).powi(2) + 17.0 * (y - 2.0).powi(2))
