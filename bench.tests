@@ -67,6 +67,8 @@ pub fn Bench.of_samples(row: [[u16; 4]]) -> Bench {
   bench
 }
 
+pub const eight_bits = Settings { top_count: 255 }
+
 // A picture from a character for each pixel, with " / " between its rows. A digit is a phase in
 // quarters of a cycle, `.` has no fringes, `*` reaches a count of 255, and `#` is masked.
 pub fn Bench.of_picture(picture: Str) -> Bench {
