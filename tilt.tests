@@ -1,4 +1,7 @@
+import ./bench { Bench }
+import ./mirrors { bowl }
 import ./reading { Mark }
+import ./settings { Settings }
 
 const small_grid = Grid { width: 5, height: 4 }
 
@@ -69,4 +72,36 @@ test "raising single islands doesn't even change the rounding" (
   raised =
     List.filled_by(20, pixel => Int(heights[pixel]) + 1_000_003 * Int(lifts[found.labels[pixel]]))
   expect leveled(found, raised) == leveled(found, heights.map(height => Int(height)))
+}
+
+test "a tilted dome comes back level, in nanometers" {
+  // The dome is 0.01 r * r cycles, and r * r has a mean of 20 over these 11 by 11 pixels.
+  bench = Bench(11, 11, (x, y) => {
+    0.2 * x - 0.1 * y - 0.01 * ((x - 5.0).powi(2) + (y - 5.0).powi(2))
+  })
+
+  map = bench.measure(Settings { nm_per_cycle: 250.0 })
+  expect map.tilt_x_nm.is_near(50.0, 0.01) and map.tilt_y_nm.is_near(-25.0, 0.01)
+  for at, pixel in map.pixels {
+    r_squared = (at % 11 - 5).pow(2) + (at / 11 - 5).pow(2)
+    expect pixel.height_nm.is_near(2.5 * F64(20 - r_squared), 0.01)
+  }
+}
+
+test "a step between two islands isn't mistaken for tilt" {
+  var bench = Bench(9, 4, (x, _) => 0.1 * x + if x > 4.0 { 7.3 } else { 0.0 })
+  bench.cover((x, _) => x == 4)
+
+  map = bench.measure()
+  expect map.island_count == 2 and map.tilt_x_nm.is_near(31.64, 0.01)
+  for pixel in map.pixels {
+    expect pixel.mark is :masked or pixel.height_nm.is_near(0.0, 0.01)
+  }
+}
+
+test "a picture with nothing to measure has no islands and no tilt" {
+  var bench = Bench(3, 3, bowl)
+  bench.cover((_, _) => true)
+  map = bench.measure()
+  expect map.island_count == 0 and map.tilt_x_nm == 0.0 and map.tilt_y_nm == 0.0
 }
