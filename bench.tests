@@ -152,3 +152,17 @@ pub fn sketch(map: HeightMap) -> Text {
 
   cells.chunks(map.width).map(row => row.join("")).join(" / ")
 }
+
+// Expects measured neighbors to be on one island, and less than half a cycle apart.
+pub fn expect_no_jumps(map: HeightMap) {
+  for a, here in map.pixels {
+    for b in [a + 1, a + map.width] {
+      there = map.pixels.get(b) else continue
+      is_beside = b == a + map.width or b % map.width != 0
+      if is_beside and here.mark is :measured and there.mark is :measured {
+        expect (here.unwrapped_phase - there.unwrapped_phase).abs() < 32_768
+        expect here.island == there.island
+      }
+    }
+  }
+}
