@@ -98,8 +98,8 @@ export fn measure(capture: Capture, settings: Settings) -> HeightMap fails Probl
   // Those pixels are unwrapped clearest first, and are torn exactly where that leaves a jump.
   claim if succeeds and Fitter.new(settings.shifts_degrees) is some(fitter) {
     if screen(result.grid(), capture.readings(fitter, settings), settings) returns screened {
-      if reliability.rank(result.grid(), screened) returns levels {
-        result.is_unwrapped_from(ground_of(result.grid(), screened, levels))
+      if reliability.rank(result.grid(), screened) returns reliabilities {
+        result.is_unwrapped_from(ground_of(result.grid(), screened, reliabilities))
       }
     }
   }
@@ -125,7 +125,8 @@ export fn measure(capture: Capture, settings: Settings) -> HeightMap fails Probl
     }
   }
 
-  // No cycles are counted across a bridge that's thinner than the caller allows.
+  // Each measured or torn pixel lies in a square of such pixels, `min_width` each way. Two squares
+  // can still touch along just one pixel, and so join two areas.
   claim if succeeds { result.has_no_narrows(settings.min_width) }
 
   // The default `min_width` costs no pixel its height.
@@ -251,24 +252,24 @@ fn map_of(grid: Grid, take screened: List<Reading>, nm_per_cycle: F64) -> Height
     }
   }
 
-  claim if reliability.rank(grid, screened) returns levels {
-    result.is_unwrapped_from(ground_of(grid, screened, levels))
+  claim if reliability.rank(grid, screened) returns reliabilities {
+    result.is_unwrapped_from(ground_of(grid, screened, reliabilities))
   }
 
   marks = screened.map(reading => reading.mark)
   wrapped = screened.map(reading => reading.phase)
-  levels = reliability.rank(grid, screened)
-  spec ground = ground_of(grid, screened, levels)
+  reliabilities = reliability.rank(grid, screened)
+  spec ground = ground_of(grid, screened, reliabilities)
   drop(screened)  // The map will need the room.
 
-  unwrapped = unwrap(grid, marks, wrapped, levels)
-  map = level(grid, mark_tears(grid, marks, unwrapped), wrapped, unwrapped, nm_per_cycle)
+  unwrapped = unwrap(grid, marks, wrapped, reliabilities)
+  map = leveled_map(grid, mark_tears(grid, marks, unwrapped), wrapped, unwrapped, nm_per_cycle)
   proof height_map.phases_show(map, ground, Phases { values: unwrapped })
   map
 }
 
 // Labels the islands, removes the tilt, and turns phases into heights.
-fn level(
+fn leveled_map(
   grid: Grid,
   marks: [Mark],
   wrapped: [Wrapped],

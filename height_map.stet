@@ -48,8 +48,10 @@ pub data HeightMap {
   tilt_y_nm: F64,
 } where width >= 1 and height >= 1 and pixels.size == width * height and pixels.size <= max_pixels
 
-// Returns a pixel's column and row.
-pub fn HeightMap.place_of(self, at: Size) -> (F64, F64) { (F64(at % @width), F64(at / @width)) }
+// Returns a pixel's column and row, as the x and y of a fit's formulas.
+pub fn HeightMap.coordinates_of(self, at: Size) -> (F64, F64) {
+  (F64(at % @width), F64(at / @width))
+}
 
 pub fn HeightMap.pixel_at(self, place: Place) -> Pixel {
   require 0 <= place.column < @width, 0 <= place.row < @height

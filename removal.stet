@@ -126,7 +126,7 @@ pub fn remove(map: HeightMap, labels: [Int], circle: Circle, chosen: Shapes) -> 
   // Tilt is always fitted, so putting the old one back first would only add it to the answer.
   // Adding it afterward rounds less.
   fitted = try least_squares.fit(grid, found, chosen.fitted_terms(), at => {
-    (x, y) = map.place_of(at)
+    (x, y) = map.coordinates_of(at)
     Sample { terms: circle.terms_at(x, y), height: map.pixels[at].height_nm }
   })
 
@@ -164,7 +164,7 @@ fn mark_unused(map: HeightMap, labels: [Int], circle: Circle) -> List<Mark> {
   }
 
   List.filled_by(map.pixels.size, at => {
-    (pixel, (x, y)) = (map.pixels[at], map.place_of(at))
+    (pixel, (x, y)) = (map.pixels[at], map.coordinates_of(at))
     is_wanted = is_listed.get(pixel.island) == true and circle.holds(x, y)
     if pixel.mark is :measured and not is_wanted { :left_out } else { pixel.mark }
   })
@@ -177,7 +177,7 @@ data Removed { circle: Circle, amounts: Amounts, tilt_x_nm: F64, tilt_y_nm: F64 
 fn Removed.leaves(self, map: HeightMap, at: Size) -> F64 {
   require at < map.pixels.size
 
-  (x, y) = map.place_of(at)
+  (x, y) = map.coordinates_of(at)
   map.pixels[at].height_nm
     + (map.tilt_x_nm - @tilt_x_nm) * (x - @circle.center_x)
     + (map.tilt_y_nm - @tilt_y_nm) * (y - @circle.center_y)

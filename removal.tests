@@ -307,7 +307,7 @@ fn expect_all_is_reported(given: HeightMap, circle: Circle, fit: Fit) {
     b = fit.map.pixels.find_where(other => other.island == pixel.island) else panic("it's there")
     now = pixel.difference_nm(fit.map.pixels[b]) else continue
     before = given.pixels[a].difference_nm(given.pixels[b]) else panic("they were joined")
-    ((ax, ay), (bx, by)) = (given.place_of(a), given.place_of(b))
+    ((ax, ay), (bx, by)) = (given.coordinates_of(a), given.coordinates_of(b))
     shapes = plain_shapes(fit.listed_amounts(), circle, ax, ay)
       - plain_shapes(fit.listed_amounts(), circle, bx, by)
     expect (now + fit.map.tilt_x_nm * (ax - bx) + fit.map.tilt_y_nm * (ay - by) + shapes).is_near(

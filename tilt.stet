@@ -6,7 +6,7 @@ import ./islands { Islands }
 import ./leveling { Moments, Relief, Spot, relief_of }
 
 // Parallel planes, one through each island's center. Heights are in the units of a phase.
-pub type Planes { pub readonly slope_x: F64, pub readonly slope_y: F64, centers: List<Point> }
+pub type Planes { pub readonly slope_x: F64, pub readonly slope_y: F64, centers: List<Position> }
 
 pub spec fn Planes.are_fitted_to(self, relief: Relief, count: Int) -> Bool {
   identical((@slope_x, @slope_y), relief.slopes())
@@ -19,35 +19,36 @@ pub spec fn are_heights_of(found: Islands, heights: [Int]) -> Bool {
   heights.size == found.labels.size and every height in heights { height.abs() < 1 << 62 }
 }
 
-type Point { x: F64 = 0.0, y: F64 = 0.0, z: F64 = 0.0 }
+// A pixel's column, row and height, or a sum or a difference of those.
+type Position { x: F64 = 0.0, y: F64 = 0.0, z: F64 = 0.0 }
 
-spec fn Point.spot(self) -> Spot { Spot { x: @x, y: @y, z: @z } }
+spec fn Position.spot(self) -> Spot { Spot { x: @x, y: @y, z: @z } }
 
 // The height is taken from the island's first pixel while it's still a whole number, so that not
 // even the rounding depends on how high the island is.
-fn Point.new(grid: Grid, found: Islands, heights: [Int], pixel: Size) -> Point {
+fn Position.new(grid: Grid, found: Islands, heights: [Int], pixel: Size) -> Position {
   proved require are_heights_of(found, heights), pixel < heights.size and found.labels[pixel] > 0
   claim identical(result.spot(), relief_of(grid.width, found.labels, heights).spot(pixel))
 
   first = found.firsts[found.labels[pixel] - 1]
-  Point {
+  Position {
     x: F64(pixel % grid.width),
     y: F64(pixel / grid.width),
     z: F64(heights[pixel] - heights[first]),
   }
 }
 
-fn Point.minus(self, other: Point) -> Point {
-  Point { x: @x - other.x, y: @y - other.y, z: @z - other.z }
+fn Position.minus(self, other: Position) -> Position {
+  Position { x: @x - other.x, y: @y - other.y, z: @z - other.z }
 }
 
-fn centers_of(grid: Grid, found: Islands, heights: [Int]) -> List<Point> {
+fn centers_of(grid: Grid, found: Islands, heights: [Int]) -> List<Position> {
   proved require are_heights_of(found, heights)
   spec relief = relief_of(grid.width, found.labels, heights)
   claim result.size == found.count()
   claim every i, center in result { identical(center.spot(), relief.mean(i + 1)) }
 
-  var sums = List.filled(found.count(), Point {}), sizes = List.filled(found.count(), 0)
+  var sums = List.filled(found.count(), Position {}), sizes = List.filled(found.count(), 0)
   for pixel, label in found.labels {
     invariant every i, sum in sums { identical(sum.spot(), relief.total(i + 1, pixel)) }
     invariant every i, size in sizes {
@@ -55,15 +56,15 @@ fn centers_of(grid: Grid, found: Islands, heights: [Int]) -> List<Point> {
     }
 
     if label == 0 { continue }
-    point = Point(grid, found, heights, pixel)
+    position = Position(grid, found, heights, pixel)
     edit sum = sums[label - 1]
-    sum = Point { x: sum.x + point.x, y: sum.y + point.y, z: sum.z + point.z }
+    sum = Position { x: sum.x + position.x, y: sum.y + position.y, z: sum.z + position.z }
     sizes[label - 1] += 1
   }
 
   List.filled_by(found.count(), i => {
     size = F64(sizes[i])
-    Point { x: sums[i].x / size, y: sums[i].y / size, z: sums[i].z / size }
+    Position { x: sums[i].x / size, y: sums[i].y / size, z: sums[i].z / size }
   })
 }
 
@@ -78,7 +79,7 @@ pub fn fit(grid: Grid, found: Islands, heights: [Int]) -> Planes {
     invariant identical(Moments { xx, xy, yy, xz, yz }, relief.moments(pixel))
 
     if label == 0 { continue }
-    Point { x, y, z } = Point(grid, found, heights, pixel).minus(centers[label - 1])
+    Position { x, y, z } = Position(grid, found, heights, pixel).minus(centers[label - 1])
     (xx, xy, yy) = (xx + x * x, xy + x * y, yy + y * y)
     (xz, yz) = (xz + x * z, yz + y * z)
   }
@@ -108,6 +109,6 @@ pub fn Planes.height_above(self, grid: Grid, found: Islands, heights: [Int], pix
   proved require @are_fitted_to(relief, found.count())
   claim identical(result, relief.height(pixel))
 
-  offset = Point(grid, found, heights, pixel).minus(@centers[found.labels[pixel] - 1])
+  offset = Position(grid, found, heights, pixel).minus(@centers[found.labels[pixel] - 1])
   offset.z - @slope_x * offset.x - @slope_y * offset.y
 }

@@ -10,7 +10,7 @@ import ./reading { Mark }
 import ./reliability { Level }
 import ./route { Ground, Route }
 
-type Progress = left_out | unreached | waiting | done
+type Progress = unusable | unreached | waiting | done
 
 // Returns the unwrapped phases. Each island's most reliable pixel keeps its wrapped phase, and so
 // does each pixel that isn't measured.
@@ -26,7 +26,7 @@ pub fn unwrap(grid: Grid, marks: [Mark], wrapped: [Wrapped], levels: [Level]) ->
   found = islands.find(grid, marks)
   starts = starting_pixels(found, levels)
   var unwrapped = wrapped.map(value => Int(value)), frontier = Frontier()
-  var progress = marks.map(mark => if mark is :measured { Progress.unreached } else { :left_out })
+  var progress = marks.map(mark => if mark is :measured { Progress.unreached } else { :unusable })
   prove every start in starts { ground.is_usable(start) and ground.is_start(start) }
   for at, start in starts {
     invariant is_queued(ground, progress, frontier)
@@ -132,7 +132,7 @@ fn visit(
         progress[next] = :waiting
         frontier.push(next, levels[next])
       }
-      :left_out | :waiting => {}
+      :unusable | :waiting => {}
     }
   }
 

@@ -2,12 +2,12 @@
 
 part of unwrap
 
-// Whether just the unusable pixels are left out, and the frontier has each waiting pixel once, at
-// its own level, and nothing else.
+// Whether the progress and the ground agree on which pixels are unusable, and the frontier has each
+// waiting pixel once, at its own level, and nothing else.
 spec fn is_queued(ground: Ground, progress: [Progress], frontier: Frontier) -> Bool {
   ground.is_whole()
     and progress.size == ground.size()
-    and (every pixel, state in progress { (state is :left_out) != ground.is_usable(pixel) })
+    and (every pixel, state in progress { (state is :unusable) != ground.is_usable(pixel) })
     and (every pixel, state in progress {
       frontier.count(pixel, ground.levels[pixel]) == Int(state is :waiting)
     })
@@ -29,7 +29,7 @@ spec fn has_edge(ground: Ground, progress: [Progress]) -> Bool {
     match state {
       :unreached => not is_beside
       :waiting => is_beside or ground.is_start(pixel)
-      :left_out | :done => true
+      :unusable | :done => true
     }
   }
 }
@@ -77,7 +77,7 @@ proof fn takes_its_turn(
 proof fn is_done_if_joined(ground: Ground, progress: [Progress], start: Int, pixel: Int) {
   require ground.is_whole(), progress.size == ground.size(), has_edge(ground, progress)
   require every at, state in progress {
-    state is not :waiting and (state is :left_out) != ground.is_usable(at)
+    state is not :waiting and (state is :unusable) != ground.is_usable(at)
   }
 
   require 0 <= start < progress.size and progress[start] is :done, 0 <= pixel < progress.size
