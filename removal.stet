@@ -7,7 +7,7 @@ import ./height_map { HeightMap, Pixel }
 import ./islands { Islands }
 import ./least_squares { Sample }
 import ./reading { Mark }
-import ./shapes { Amounts, Circle, Shapes }
+import ./shapes { Amounts, Circle, Shapes, Term }
 
 pub data Fit {
   amounts: Amounts,
@@ -43,8 +43,8 @@ pub fn remove(map: HeightMap, labels: [Int], circle: Circle, chosen: Shapes) -> 
   removed = Removed {
     circle,
     amounts: Amounts(chosen, fitted),
-    tilt_x_nm: map.tilt_x_nm + fitted[0] / circle.radius,
-    tilt_y_nm: map.tilt_y_nm + fitted[1] / circle.radius,
+    tilt_x_nm: map.tilt_x_nm + Term.tilt_x.pick(fitted) / circle.radius,
+    tilt_y_nm: map.tilt_y_nm + Term.tilt_y.pick(fitted) / circle.radius,
   }
 
   left = what_is_left(map, marks, found, removed)

@@ -1,6 +1,21 @@
 // The shapes that can be fitted to a mirror, and the circle that they're drawn on.
 
+import arrays
 import ./least_squares { Terms, term_count }
+
+// What a fit finds an amount of. Each `Terms` has a number for each of these, in this order.
+pub type Term =
+  | tilt_x
+  | tilt_y
+  | focus
+  | astigmatism_0
+  | astigmatism_45
+  | coma_x
+  | coma_y
+  | spherical
+
+// Returns this term's number.
+pub fn Term.pick(self, terms: Terms) -> F64 { terms[Int(self)] }
 
 // In pixels, which may have fractions. The center is within 1e9 of 0 each way, and the radius is
 // from 1 to 1e9.
@@ -18,12 +33,20 @@ pub fn Circle.holds(self, x: F64, y: F64) -> Bool {
   across * across + down * down <= reach * reach
 }
 
-// Returns the tilt's two terms at a point, and then the shapes' terms in the order of `Amounts`.
+// Returns each term's value at a point.
 pub fn Circle.terms_at(self, x: F64, y: F64) -> Terms {
   (u, v) = ((x - @center_x) / @radius, (y - @center_y) / @radius)
   q = u * u + v * v
-  coma = 3.0 * q - 2.0
-  [u, v, 2.0 * q - 1.0, u * u - v * v, 2.0 * u * v, coma * u, coma * v, 6.0 * q * q - 6.0 * q + 1.0]
+  arrays.map(Term.all, term => match term {
+    :tilt_x => u
+    :tilt_y => v
+    :focus => 2.0 * q - 1.0
+    :astigmatism_0 => u * u - v * v
+    :astigmatism_45 => 2.0 * u * v
+    :coma_x => (3.0 * q - 2.0) * u
+    :coma_y => (3.0 * q - 2.0) * v
+    :spherical => 6.0 * q * q - 6.0 * q + 1.0
+  })
 }
 
 // Which shapes to fit. Tilt is always fitted too.
@@ -34,9 +57,17 @@ pub data Shapes {
   spherical: Bool = false,
 }
 
-pub fn Shapes.fitted_terms(self) -> [Bool; term_count] {
-  [true, true, @focus, @astigmatism, @astigmatism, @coma, @coma, @spherical]
+fn Shapes.fits(self, term: Term) -> Bool {
+  match term {
+    :tilt_x | :tilt_y => true
+    :focus => @focus
+    :astigmatism_0 | :astigmatism_45 => @astigmatism
+    :coma_x | :coma_y => @coma
+    :spherical => @spherical
+  }
 }
+
+pub fn Shapes.fitted_terms(self) -> [Bool; term_count] { arrays.map(Term.all, term => @fits(term)) }
 
 // How much of each term was removed, or none if its shape wasn't chosen. At pixel (x, y),
 // u = (x - center_x) / radius, v = (y - center_y) / radius and q = u * u + v * v.
@@ -78,22 +109,26 @@ pub spec fn Amounts.shape_at(self, circle: Circle, x: F64, y: F64) -> F64 {
 
 pub fn Amounts.new(shapes: Shapes, fitted: Terms) -> Amounts {
   Amounts {
-    focus_nm: if shapes.focus { fitted[2] } else { none },
-    astigmatism_0_nm: if shapes.astigmatism { fitted[3] } else { none },
-    astigmatism_45_nm: if shapes.astigmatism { fitted[4] } else { none },
-    coma_x_nm: if shapes.coma { fitted[5] } else { none },
-    coma_y_nm: if shapes.coma { fitted[6] } else { none },
-    spherical_nm: if shapes.spherical { fitted[7] } else { none },
+    focus_nm: amount_of(:focus, shapes, fitted),
+    astigmatism_0_nm: amount_of(:astigmatism_0, shapes, fitted),
+    astigmatism_45_nm: amount_of(:astigmatism_45, shapes, fitted),
+    coma_x_nm: amount_of(:coma_x, shapes, fitted),
+    coma_y_nm: amount_of(:coma_y, shapes, fitted),
+    spherical_nm: amount_of(:spherical, shapes, fitted),
   }
+}
+
+fn amount_of(term: Term, shapes: Shapes, fitted: Terms) -> F64? {
+  if shapes.fits(term) { term.pick(fitted) } else { none }
 }
 
 // Returns the height of these shapes where the terms have these values. It's worked out from the
 // amounts as they're reported, so that nothing else can be removed.
 pub fn Amounts.height(self, terms: Terms) -> F64 {
-  (@focus_nm else 0.0) * terms[2]
-    + (@astigmatism_0_nm else 0.0) * terms[3]
-    + (@astigmatism_45_nm else 0.0) * terms[4]
-    + (@coma_x_nm else 0.0) * terms[5]
-    + (@coma_y_nm else 0.0) * terms[6]
-    + (@spherical_nm else 0.0) * terms[7]
+  (@focus_nm else 0.0) * Term.focus.pick(terms)
+    + (@astigmatism_0_nm else 0.0) * Term.astigmatism_0.pick(terms)
+    + (@astigmatism_45_nm else 0.0) * Term.astigmatism_45.pick(terms)
+    + (@coma_x_nm else 0.0) * Term.coma_x.pick(terms)
+    + (@coma_y_nm else 0.0) * Term.coma_y.pick(terms)
+    + (@spherical_nm else 0.0) * Term.spherical.pick(terms)
 }
