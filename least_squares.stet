@@ -54,6 +54,9 @@ fn Sample.plus(self, other: Sample, times: F64) -> Sample {
   sum
 }
 
+// Returns each island's mean sample, taking all nine numbers in one pass. It adds them as they are
+// and multiplies by 1 / size, so it rounds unlike tilt's `centers_of` and removal's `island_means`.
+// Sharing code with either would change the answers' last bits.
 fn means_of(found: Islands, sample_at: fn(Size) -> Sample) -> List<Sample> {
   claim result.size == found.count()
 

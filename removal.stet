@@ -131,7 +131,8 @@ fn what_is_left(map: HeightMap, marks: [Mark], found: Islands, removed: Removed)
   left
 }
 
-// The sums start from each island's first pixel, so that a high island rounds no worse for it.
+// Returns each island's mean height. The sums start from each island's first pixel, so that a high
+// island rounds no worse for it. Using `means_of` or `centers_of` would change that rounding.
 fn island_means(found: Islands, height_at: fn(Size) -> F64) -> List<F64> {
   claim result.size == found.count()
 

@@ -42,6 +42,8 @@ fn Position.minus(self, other: Position) -> Position {
   Position { x: @x - other.x, y: @y - other.y, z: @z - other.z }
 }
 
+// Returns each island's mean position. Its rounding is proved to be that of `Relief.mean`, so it
+// can't share code with the fit's `means_of` or `island_means`, which round in other ways.
 fn centers_of(grid: Grid, found: Islands, heights: [Int]) -> List<Position> {
   proved require are_heights_of(found, heights)
   spec relief = relief_of(grid.width, found.labels, heights)
