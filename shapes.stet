@@ -1,6 +1,5 @@
 // The shapes that can be fitted to a mirror, and the circle that they're drawn on.
 
-import arrays
 import ./least_squares { Terms, term_count }
 
 // What a fit finds an amount of. Each `Terms` has a number for each of these, in this order.
@@ -37,16 +36,18 @@ pub fn Circle.holds(self, x: F64, y: F64) -> Bool {
 pub fn Circle.terms_at(self, x: F64, y: F64) -> Terms {
   (u, v) = ((x - @center_x) / @radius, (y - @center_y) / @radius)
   q = u * u + v * v
-  arrays.map(Term.all, term => match term {
-    :tilt_x => u
-    :tilt_y => v
-    :focus => 2.0 * q - 1.0
-    :astigmatism_0 => u * u - v * v
-    :astigmatism_45 => 2.0 * u * v
-    :coma_x => (3.0 * q - 2.0) * u
-    :coma_y => (3.0 * q - 2.0) * v
-    :spherical => 6.0 * q * q - 6.0 * q + 1.0
-  })
+  coma = 3.0 * q - 2.0
+
+  var terms = [0.0; term_count]
+  terms[Int(Term.tilt_x)] = u
+  terms[Int(Term.tilt_y)] = v
+  terms[Int(Term.focus)] = 2.0 * q - 1.0
+  terms[Int(Term.astigmatism_0)] = u * u - v * v
+  terms[Int(Term.astigmatism_45)] = 2.0 * u * v
+  terms[Int(Term.coma_x)] = coma * u
+  terms[Int(Term.coma_y)] = coma * v
+  terms[Int(Term.spherical)] = 6.0 * q * q - 6.0 * q + 1.0
+  terms
 }
 
 // Which shapes to fit. Tilt is always fitted too.
@@ -67,7 +68,11 @@ fn Shapes.fits(self, term: Term) -> Bool {
   }
 }
 
-pub fn Shapes.fitted_terms(self) -> [Bool; term_count] { arrays.map(Term.all, term => @fits(term)) }
+pub fn Shapes.fitted_terms(self) -> [Bool; term_count] {
+  var is_fitted = [false; term_count]
+  for term in Term.all { is_fitted[Int(term)] = @fits(term) }
+  is_fitted
+}
 
 // How much of each term was removed, or none if its shape wasn't chosen. At pixel (x, y),
 // u = (x - center_x) / radius, v = (y - center_y) / radius and q = u * u + v * v.
